@@ -1,0 +1,17 @@
+# Notes
+
+## Open questions about the spec
+- **Which list is the newest?** The spec doesn't say. Here it's the last one, so that age follows the order of "the lists joined end to end".
+- **May one list hold a key twice?** Here it may, and the later position counts as newer. So a marker hides the equal entries before it in its own list, and not those after it.
+- **Does a winning deletion marker come out?** Here it doesn't. A caller who merges only some of the files, and needs the markers to go on hiding older ones, says that nothing is a marker.
+
+## Rules that must always hold
+1. When everything is kept, I get exactly a stable sort of my lists joined end to end: nothing is lost or repeated, and equal keys stay in their order.
+2. Each item that comes out tells me truly which list and position it came from.
+3. A deletion marker never hides an entry from a newer list, or an entry with another key.
+4. When the newest wins, I get each key's newest entry and no other, and a deleted key never comes back.
+5. When equal keys are combined, each key comes out once, and every entry is counted once, oldest first.
+6. An unsorted input is never merged. I'm told its list and first offending position, and sorted inputs are never refused.
+7. Each item costs one replay of the winner's path, and not a look at every list.
+
+## Other rules
