@@ -15,3 +15,6 @@
 7. Each item costs one replay of the winner's path, and not a look at every list.
 
 ## Other rules
+- Lists and positions count from 0.
+- If several lists are unsorted, the lowest-numbered is reported. The offending position is that of the item which comes before the previous one.
+- A comparison that puts a list's first item before itself, as `<=` does, is the caller's bug, and panics.

@@ -6,16 +6,23 @@
 pub module
 
 import ./bracket { Bracket }
+import ./input { check_sorted }
 import ./source as sources { item_at }
 
 // A list's number, and a position in that list. Both count from 0.
 pub type Source = sources.Source
 
+// Every merge fails with this if a list isn't sorted. It names the first such list, and the first
+// position in it whose item comes before the previous one.
+pub type Unsorted = input.Unsorted
+
 // An item of the merged list, and where it came from.
 pub data Merged<T> { item: T, source: Source }
 
 // Merges the lists and keeps every item. Equal keys stay in order of list, and then of position.
-pub fn keep_all<T: Copy>(lists: [List<T>], before: fn(T, T) -> Bool) -> List<Merged<T>> {
+pub fn keep_all<T: Copy>(lists: [List<T>], before: fn(T, T) -> Bool) -> List<Merged<T>>
+    fails Unsorted {
+  check_sorted(lists, before)
   var bracket = Bracket.new(lists, before), merged = List<Merged<T>>()
   merged.reserve(lists.sum(list => list.size))
   while bracket.pop(before) is some(source) {

@@ -52,5 +52,6 @@ test "an item costs one comparison for each round of the bracket" {
   })
 
   first_matches = count - 1
-  expect comparisons <= first_matches + merged.size * rounds
+  input_checks = merged.size
+  expect comparisons <= input_checks + first_matches + merged.size * rounds
 }
