@@ -4,7 +4,7 @@
 // The bracket is a binary tree in one list. Node 1 is the final, node n is the match between nodes
 // 2n and 2n + 1, and with k lists, node k + i is the leaf for list i. That works for any k.
 
-import ./source { Source }
+import ./source { Source, item_at }
 
 // Hundreds of lists are more than a processor reads ahead in by itself.
 const prefetch_distance = 8
@@ -43,6 +43,12 @@ pub fn Bracket.pop(edit self, before: fn(T, T) -> Bool) -> Source? {
   @lists[source.list].prefetch(source.position + prefetch_distance)
   replay(@lists, @fronts, edit @winners, source.list, before)
   source
+}
+
+// Whether the next item has the same key as one that was already popped. The next can't come before
+// that one, so one comparison is enough.
+pub fn Bracket.next_ties_with(self, popped: T, before: fn(T, T) -> Bool) -> Bool {
+  @peek() is some(next) and not before(popped, item_at(@lists, next))
 }
 
 // Plays the matches from one list's leaf up to the final. No other result can have changed.

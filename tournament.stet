@@ -31,3 +31,24 @@ pub fn keep_all<T: Copy>(lists: [List<T>], before: fn(T, T) -> Bool) -> List<Mer
 
   merged
 }
+
+// Merges the lists and keeps only the newest entry for each key. A later list is newer, and so is
+// a later position in one list. If the newest entry is a deletion marker, its key is left out.
+//
+// If there are older lists that aren't part of this merge, the markers still have to hide their
+// entries. Pass `_ => false` to keep the markers that win, and drop them in the last merge.
+pub fn keep_newest<T: Copy>(
+  lists: [List<T>],
+  before: fn(T, T) -> Bool,
+  is_deletion: fn(T) -> Bool,
+) -> List<Merged<T>> fails Unsorted {
+  check_sorted(lists, before)
+  var bracket = Bracket.new(lists, before), merged = List<Merged<T>>()
+  while bracket.pop(before) is some(source) {
+    item = item_at(lists, source)
+    is_newest = not bracket.next_ties_with(item, before)
+    if is_newest and not is_deletion(item) { merged.push(Merged { item, source }) }
+  }
+
+  merged
+}

@@ -4,7 +4,7 @@ import tournament { Merged, Source }
 // With so few keys, generated lists have many ties.
 pub type Key = Int where 0 <= it <= 5
 
-pub data Entry { key: Key, value: u8 = 0 }
+pub data Entry { key: Key, value: u8 = 0, is_deletion: Bool = false }
 
 pub fn by_key(a: Entry, b: Entry) -> Bool { a.key < b.key }
 
@@ -22,4 +22,18 @@ pub fn stable_sort(lists: [List<Entry>]) -> List<Merged<Entry>> {
   }
 
   joined.sorted_by(each => each.item.key)
+}
+
+// For each key, the first entry that a search from the newest to the oldest finds.
+pub fn newest_entries(lists: [List<Entry>]) -> List<Merged<Entry>> {
+  var found = Map<Key, Merged<Entry>>()
+  for list, entries in reverse lists {
+    for position, item in reverse entries {
+      if not found.has(item.key) {
+        found[item.key] = Merged { item, source: at(list, position) }
+      }
+    }
+  }
+
+  found.values().sorted_by(each => each.item.key)
 }
