@@ -18,3 +18,5 @@
 - Lists and positions count from 0.
 - If several lists are unsorted, the lowest-numbered is reported. The offending position is that of the item which comes before the previous one.
 - A comparison that puts a list's first item before itself, as `<=` does, is the caller's bug, and panics.
+- Every list is checked before the caller's combining function is first called.
+- A combining function that changes its item's key is the caller's bug, and panics, since the result could be out of order.

@@ -7,10 +7,10 @@ pub module
 
 import ./bracket { Bracket }
 import ./input { check_sorted }
-import ./source as sources { item_at }
+import ./source as origin { item_at }
 
 // A list's number, and a position in that list. Both count from 0.
-pub type Source = sources.Source
+pub type Source = origin.Source
 
 // Every merge fails with this if a list isn't sorted. It names the first such list, and the first
 // position in it whose item comes before the previous one.
@@ -18,6 +18,9 @@ pub type Unsorted = input.Unsorted
 
 // An item of the merged list, and where it came from.
 pub data Merged<T> { item: T, source: Source }
+
+// The item that one key's entries were combined into, and where each came from, oldest first.
+pub data Combined<T> { item: T, sources: List<Source> }
 
 // Merges the lists and keeps every item. Equal keys stay in order of list, and then of position.
 pub fn keep_all<T: Copy>(lists: [List<T>], before: fn(T, T) -> Bool) -> List<Merged<T>>
@@ -48,6 +51,35 @@ pub fn keep_newest<T: Copy>(
     item = item_at(lists, source)
     is_newest = not bracket.next_ties_with(item, before)
     if is_newest and not is_deletion(item) { merged.push(Merged { item, source }) }
+  }
+
+  merged
+}
+
+// Merges the lists into one item for each key. That starts as a copy of the key's oldest entry, and
+// `add` is called with it and each later entry in turn. If `add` fails, so does the merge.
+//
+// `add` mustn't change the key, since the result could then be out of order. That's a panic.
+pub fn combine<T: Copy, E>(
+  lists: [List<T>],
+  before: fn(T, T) -> Bool,
+  add: fn(edit T, T) fails E,
+) -> List<Combined<T>> fails Unsorted | E {
+  check_sorted(lists, before)
+  var bracket = Bracket.new(lists, before), merged = List<Combined<T>>()
+  while bracket.pop(before) is some(first) {
+    oldest = item_at(lists, first)
+    var item = copy oldest, sources: List<Source> = [first]
+    while bracket.next_ties_with(oldest, before) and bracket.pop(before) is some(source) {
+      add(edit item, item_at(lists, source))
+      sources.push(source)
+    }
+
+    if sources.size > 1 and (before(item, oldest) or before(oldest, item)) {
+      panic("the function that combines equal keys changed the key")
+    }
+
+    merged.push(Combined { item, sources })
   }
 
   merged

@@ -1,0 +1,57 @@
+import sim
+import tasks
+import tournament { Combined, Unsorted, combine }
+import ./model { Entry, at, by_key, each_sorted, stable_sort }
+
+data Count { word: Text, times: u8 }
+data TooMany { word: Text }
+
+fn by_word(a: Count, b: Count) -> Bool { a.word < b.word }
+fn count(word: Str, times: u8) -> Count { Count { word, times } }
+
+fn totals(lists: [List<Count>]) -> List<Combined<Count>> {
+  combine(lists, by_word, (edit total, next) => {
+    total.times = total.times.checked_add(next.times) else fail TooMany { word: next.word }
+  })
+}
+
+test "equal keys become one item, which lists all of its sources" {
+  expect totals([[count("ant", 1), count("bee", 2)], [], [count("bee", 3), count("bee", 4)]]) == [
+    Combined { item: count("ant", 1), sources: [at(0, 0)] },
+    Combined { item: count("bee", 9), sources: [at(0, 1), at(2, 0), at(2, 1)] },
+  ]
+}
+
+test "the function's own failure reaches the caller" {
+  expect totals([[count("ant", 200)], [count("ant", 200)]]) fails TooMany { word: "ant" }
+}
+
+test "an unsorted list is reported before anything is combined" {
+  expect totals([
+    [count("ant", 200)],
+    [count("ant", 200), count("cat", 1), count("bee", 1)],
+  ]) fails Unsorted { list: 1, position: 2 }
+}
+
+test "a function that changes the key, either way, is caught" {
+  step = each(-1, 1)
+  sim.allow_panics(1)
+  expect tasks.isolated(
+    () => combine<Int>([[1], [1]], (a, b) => a < b, (edit key, _) => key += step)
+  ) fails tasks.StopReport { .. }
+}
+
+// The result depends on the order of the values, and on how often each is mixed in.
+fn mix(total: u8, next: u8) -> u8 { total *% 31 +% next +% 1 }
+
+test "each key's entries are combined once each, oldest first" (drawn: List<List<Entry>>) {
+  lists = each_sorted(drawn)
+  expected = stable_sort(lists).chunks_by(each => each.item.key).map(group => {
+    var item = copy group[0].item
+    for later in group[1..] { item.value = mix(item.value, later.item.value) }
+    Combined { item, sources: group.map(each => each.source) }
+  })
+
+  expect combine(lists, by_key, (edit total, next) => total.value = mix(total.value, next.value))
+    == expected
+}
