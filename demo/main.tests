@@ -1,0 +1,26 @@
+import system { FakeLog, FakeStdout }
+
+test "the demo shows each way to merge" {
+  var stdout = FakeStdout.new()
+  code = with Console = edit stdout, Log = FakeLog.new() { main() }
+  expect code == 0
+  expect stdout.out.utf8_lossy() == """
+    Every record:
+      bolt 40, from monday[0]
+      bolt deleted, from tuesday[0]
+      nut 15, from monday[1]
+      nut deleted, from tuesday[1]
+      nut 8, from wednesday[0]
+      washer 70, from wednesday[1]
+    In stock now:
+      nut 8, from wednesday[0]
+      washer 70, from wednesday[1]
+    The most that was ever in stock:
+      bolt 40, from monday[0], tuesday[0]
+      nut 15, from monday[1], tuesday[1], wednesday[0]
+      washer 70, from wednesday[1]
+    With a list that isn't sorted:
+      list 1 is out of order at position 1
+
+    """
+}
