@@ -6,8 +6,8 @@
 pub module
 
 import ./bracket { Bracket }
-import ./input { check_sorted }
-import ./source as origin { item_at }
+import ./input { check_sorted, is_first_fault }
+import ./source as origin { are_sorted, item_at }
 
 // A list's number, and a position in that list. Both count from 0.
 pub type Source = origin.Source
@@ -25,6 +25,10 @@ pub data Combined<T> { item: T, sources: List<Source> }
 // Merges the lists and keeps every item. Equal keys stay in order of list, and then of position.
 pub fn keep_all<T: Copy>(lists: [List<T>], before: fn(T, T) -> Bool) -> List<Merged<T>>
     fails Unsorted {
+  // Exactly the unsorted inputs are refused, each with its first fault.
+  claim (fails Unsorted) == not are_sorted(lists, before)
+  claim if fails Unsorted(fault) { is_first_fault(lists, fault, before) }
+
   check_sorted(lists, before)
   var bracket = Bracket.new(lists, before), merged = List<Merged<T>>()
   merged.reserve(lists.sum(list => list.size))
@@ -45,6 +49,10 @@ pub fn keep_newest<T: Copy>(
   before: fn(T, T) -> Bool,
   is_deletion: fn(T) -> Bool,
 ) -> List<Merged<T>> fails Unsorted {
+  // Exactly the unsorted inputs are refused, each with its first fault.
+  claim (fails Unsorted) == not are_sorted(lists, before)
+  claim if fails Unsorted(fault) { is_first_fault(lists, fault, before) }
+
   check_sorted(lists, before)
   var bracket = Bracket.new(lists, before), merged = List<Merged<T>>()
   while bracket.pop(before) is some(source) {
@@ -65,6 +73,10 @@ pub fn combine<T: Copy, E>(
   before: fn(T, T) -> Bool,
   add: fn(edit T, T) fails E,
 ) -> List<Combined<T>> fails Unsorted | E {
+  // Exactly the unsorted inputs are refused, each with its first fault.
+  claim (fails Unsorted) == not are_sorted(lists, before)
+  claim if fails Unsorted(fault) { is_first_fault(lists, fault, before) }
+
   check_sorted(lists, before)
   var bracket = Bracket.new(lists, before), merged = List<Combined<T>>()
   while bracket.pop(before) is some(first) {
