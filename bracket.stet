@@ -4,25 +4,44 @@
 // The bracket is a binary tree in one list. Node 1 is the final, node n is the match between nodes
 // 2n and 2n + 1, and with k lists, node k + i is the leaf for list i. That works for any k.
 
-import ./source { Source, item_at }
+part proofs/bracket
+
+import ./source { Source, can_merge, is_in, is_in_order, is_valid_order, item_at, precedes }
 
 // Hundreds of lists are more than a processor reads ahead in by itself.
 const prefetch_distance = 8
 
 pub type Bracket<T> {
-  lists: [List<T>],
+  pub readonly lists: [List<T>],
   // The position of each list's front item, or the list's size once it has run out.
   fronts: List<Size>,
   // The list that won at each node. Node 0 isn't used.
   winners: List<Size>,
 }
+  claim is_laid_out(@lists, @fronts, @winners)
+
+// Whether the results that the bracket holds are those that this comparison gives.
+pub spec fn Bracket.is_ready(self, before: fn(T, T) -> Bool) -> Bool {
+  is_all_played(@lists, @fronts, @winners, before)
+}
+
+// Whether the lists have an item here that hasn't been popped yet.
+pub spec fn Bracket.is_left(self, source: Source) -> Bool {
+  is_in(@lists, source) and source.position >= @fronts[source.list]
+}
 
 // Plays every match once. Every later call has to be given the same comparison.
 pub fn Bracket.new(lists: [List<T>], before: fn(T, T) -> Bool) -> Bracket<T> {
+  claim result.is_ready(before) and identical(result.lists, lists)
+  claim every source: Source { result.is_left(source) == is_in(lists, source) }
+
   fronts = List<Size>.filled(lists.size, 0)
   var winners = List<Size>.filled(2 * lists.size, 0)
   for list in 0..lists.size { winners[lists.size + list] = list }
   for node in reverse 1..lists.size {
+    invariant is_laid_out(lists, fronts, winners)
+    invariant every done in node..lists.size { is_played(lists, fronts, winners, done, before) }
+
     winners[node] = play(lists, fronts, winners[2 * node], winners[2 * node + 1], before)
   }
 
@@ -38,9 +57,17 @@ pub fn Bracket.peek(self) -> Source? {
 
 // Returns what `peek` would, and moves past that item.
 pub fn Bracket.pop(edit self, before: fn(T, T) -> Bool) -> Source? {
+  proved require @is_ready(before)
+  claim @is_ready(before) and identical(@lists, old @lists)
+  claim result == (old self).peek()
+  claim every other: Source {
+    @is_left(other) == ((old self).is_left(other) and result != other)
+  }
+
   source = try @peek()
   @fronts[source.list] += 1
   @lists[source.list].prefetch(source.position + prefetch_distance)
+  proof only_its_path_changes(@lists, old @fronts, @fronts, @winners, source.list, before)
   replay(@lists, @fronts, edit @winners, source.list, before)
   source
 }
@@ -59,11 +86,26 @@ fn replay<T>(
   list: Size,
   before: fn(T, T) -> Bool,
 ) {
+  proved require list < lists.size
+  proved require is_played_off_path(lists, fronts, winners, lists.size + list, before)
+  claim is_all_played(lists, fronts, winners, before)
+
   var node = lists.size + list, winner = list
   while node > 1 {
+    invariant 1 <= node < winners.size and winners[node] == winner
+    invariant is_played_off_path(lists, fronts, winners, node, before)
+
+    spec was = winners
+    spec start = node
+    prove node ^ 1 == if node % 2 == 0 { node + 1 } else { node - 1 }
     winner = play(lists, fronts, winner, winners[node ^ 1], before)
     node /= 2
+    prove winner == winner_of(lists, fronts, was[2 * node], was[2 * node + 1], before) by {
+      cases start % 2 == 0
+    }
+
     winners[node] = winner
+    proof one_round(lists, fronts, was, winners, start, before)
   }
 }
 
@@ -75,6 +117,8 @@ fn play<T>(
   other: Size,
   before: fn(T, T) -> Bool,
 ) -> Size {
+  claim result == winner_of(lists, fronts, one, other, before)
+
   older = min(one, other)
   newer = max(one, other)
   if fronts[newer] >= lists[newer].size { return older }

@@ -1,0 +1,229 @@
+// Why the bracket's final is won by the first item that's left.
+
+part of bracket
+
+// The tables have the right sizes, each leaf holds its own list, and each node holds some list.
+spec fn is_laid_out<T>(lists: [List<T>], fronts: [Size], winners: [Size]) -> Bool {
+  fronts.size == lists.size
+    and winners.size == 2 * lists.size
+    and (every node in 0..winners.size { winners[node] < lists.size })
+    and every node in lists.size..winners.size { winners[node] == node - lists.size }
+}
+
+spec fn has_front<T>(lists: [List<T>], fronts: [Size], list: Int) -> Bool {
+  0 <= list < lists.size and list < fronts.size and fronts[list] < lists[list].size
+}
+
+// Whether one list's front item has to come out ahead of another's. A list that has run out loses.
+spec fn beats<T>(
+  lists: [List<T>],
+  fronts: [Size],
+  one: Int,
+  other: Int,
+  before: fn(T, T) -> Bool,
+) -> Bool {
+  has_front(lists, fronts, one)
+    and (not has_front(lists, fronts, other)
+      or if one < other {
+        not before(lists[other][fronts[other]], lists[one][fronts[one]])
+      } else {
+        before(lists[one][fronts[one]], lists[other][fronts[other]])
+      })
+}
+
+spec fn winner_of<T>(
+  lists: [List<T>],
+  fronts: [Size],
+  one: Int,
+  other: Int,
+  before: fn(T, T) -> Bool,
+) -> Int {
+  if beats(lists, fronts, max(one, other), min(one, other), before) {
+    max(one, other)
+  } else {
+    min(one, other)
+  }
+}
+
+// Whether a node holds the winner of the match between its two children.
+spec fn is_played<T>(
+  lists: [List<T>],
+  fronts: [Size],
+  winners: [Size],
+  node: Int,
+  before: fn(T, T) -> Bool,
+) -> Bool {
+  0 <= node
+    and 2 * node + 1 < winners.size
+    and winners[node] == winner_of(lists, fronts, winners[2 * node], winners[2 * node + 1], before)
+}
+
+spec fn is_all_played<T>(
+  lists: [List<T>],
+  fronts: [Size],
+  winners: [Size],
+  before: fn(T, T) -> Bool,
+) -> Bool {
+  is_laid_out(lists, fronts, winners)
+    and every node in 1..lists.size { is_played(lists, fronts, winners, node, before) }
+}
+
+// Whether a node is on the path from `start` up to the final, both included.
+spec fn is_on_path(node: Int, start: Int) -> Bool {
+  decreases max(start, 0)
+  claim if result { 1 <= node <= start }
+
+  start >= 1 and (node == start or is_on_path(node, start / 2))
+}
+
+// Whether every match has been played, apart from those above `start`.
+spec fn is_played_off_path<T>(
+  lists: [List<T>],
+  fronts: [Size],
+  winners: [Size],
+  start: Int,
+  before: fn(T, T) -> Bool,
+) -> Bool {
+  is_laid_out(lists, fronts, winners) and every node in 1..lists.size {
+    is_on_path(node, start / 2) or is_played(lists, fronts, winners, node, before)
+  }
+}
+
+proof fn parent_is_on_path(node: Int, start: Int) {
+  require node >= 2, is_on_path(node, start)
+  decreases start
+  claim is_on_path(node / 2, start / 2)
+
+  if node != start { parent_is_on_path(node, start / 2) }
+}
+
+// A list only wins at nodes that are above its own leaf.
+proof fn winner_came_from_below<T>(
+  lists: [List<T>],
+  fronts: [Size],
+  winners: [Size],
+  node: Int,
+  before: fn(T, T) -> Bool,
+) {
+  require is_all_played(lists, fronts, winners, before), 1 <= node < winners.size
+  decreases winners.size - node
+  claim is_on_path(node, lists.size + winners[node])
+
+  if node < lists.size {
+    prove is_played(lists, fronts, winners, node, before)
+    child = if winners[node] == winners[2 * node] { 2 * node } else { 2 * node + 1 }
+    winner_came_from_below(lists, fronts, winners, child, before)
+    parent_is_on_path(child, lists.size + winners[node])
+  }
+}
+
+// So when one list's front moves, only the matches on its path can change.
+proof fn only_its_path_changes<T>(
+  lists: [List<T>],
+  fronts: [Size],
+  moved: [Size],
+  winners: [Size],
+  list: Int,
+  before: fn(T, T) -> Bool,
+) {
+  require is_all_played(lists, fronts, winners, before), 0 <= list < lists.size
+  require moved.size == fronts.size,
+    every other in 0..fronts.size { other == list or moved[other] == fronts[other] }
+  claim is_played_off_path(lists, moved, winners, lists.size + list, before)
+
+  prove every node in 1..lists.size {
+    is_on_path(node, (lists.size + list) / 2) or is_played(lists, moved, winners, node, before)
+  } by {
+    prove is_played(lists, fronts, winners, node, before)
+    winner_came_from_below(lists, fronts, winners, 2 * node, before)
+    winner_came_from_below(lists, fronts, winners, 2 * node + 1, before)
+    if winners[2 * node] == list { parent_is_on_path(2 * node, lists.size + list) }
+    if winners[2 * node + 1] == list { parent_is_on_path(2 * node + 1, lists.size + list) }
+  }
+}
+
+// Playing the match above `start` leaves only the rest of the path to be played.
+proof fn one_round<T>(
+  lists: [List<T>],
+  fronts: [Size],
+  was: [Size],
+  now: [Size],
+  start: Int,
+  before: fn(T, T) -> Bool,
+) {
+  require is_played_off_path(lists, fronts, was, start, before), 2 <= start < was.size
+  require now.size == was.size,
+    every node in 0..was.size { node == start / 2 or now[node] == was[node] }
+  require now[start / 2]
+    == winner_of(lists, fronts, was[2 * (start / 2)], was[2 * (start / 2) + 1], before)
+  claim is_played_off_path(lists, fronts, now, start / 2, before)
+
+  prove is_laid_out(lists, fronts, now)
+  prove every node in 1..lists.size {
+    is_on_path(node, start / 2 / 2) or is_played(lists, fronts, now, node, before)
+  } by {
+    if node != start / 2 and node != start / 2 / 2 {
+      prove is_played(lists, fronts, was, node, before)
+      prove now[node] == was[node]
+        and now[2 * node] == was[2 * node]
+        and now[2 * node + 1] == was[2 * node + 1]
+    }
+  }
+}
+
+// No node's winner beats the final's.
+proof fn champion_is_unbeaten<T>(
+  lists: [List<T>],
+  fronts: [Size],
+  winners: [Size],
+  node: Int,
+  before: fn(T, T) -> Bool,
+) {
+  require is_all_played(lists, fronts, winners, before), 1 <= node < winners.size
+  decreases node
+  claim if has_front(lists, fronts, winners[node]) { has_front(lists, fronts, winners[1]) }
+  claim if is_valid_order(before) { not beats(lists, fronts, winners[node], winners[1], before) }
+
+  if node > 1 {
+    champion_is_unbeaten(lists, fronts, winners, node / 2, before)
+    prove is_played(lists, fronts, winners, node / 2, before)
+    prove node == 2 * (node / 2) or node == 2 * (node / 2) + 1
+    prove if is_valid_order(before) {
+      not beats(lists, fronts, winners[node], winners[node / 2], before)
+    }
+  }
+}
+
+// In a sorted list, no item comes before any earlier one, however far apart they are.
+proof fn later_is_not_before<T>(items: [T], early: Int, late: Int, before: fn(T, T) -> Bool) {
+  require is_valid_order(before), is_in_order(items, before), 0 <= early <= late < items.size
+  decreases late
+  claim not before(items[late], items[early])
+
+  if early < late { later_is_not_before(items, early, late - 1, before) }
+}
+
+// `peek` finds an item if any is left, and a stable sort puts it ahead of all the others.
+pub proof fn peek_is_first<T>(bracket: Bracket<T>, before: fn(T, T) -> Bool) {
+  require bracket.is_ready(before)
+  claim if bracket.peek() is some(next) { bracket.is_left(next) }
+  claim every other: Source {
+    if bracket.is_left(other) {
+      bracket.peek() is some(next)
+        and if can_merge(bracket.lists, before) {
+          other == next or precedes(bracket.lists, next, other, before)
+        }
+    }
+  } by {
+    leaf = bracket.lists.size + other.list
+    champion_is_unbeaten(bracket.lists, bracket.fronts, bracket.winners, leaf, before)
+    if can_merge(bracket.lists, before) {
+      later_is_not_before(
+        bracket.lists[other.list],
+        bracket.fronts[other.list],
+        other.position,
+        before,
+      )
+    }
+  }
+}
