@@ -30,6 +30,13 @@ pub spec fn Bracket.is_left(self, source: Source) -> Bool {
   is_in(@lists, source) and source.position >= @fronts[source.list]
 }
 
+// Whether a stable sort puts this item ahead of all that are left.
+pub spec fn Bracket.has_passed(self, source: Source, before: fn(T, T) -> Bool) -> Bool {
+  every other: Source {
+    if @is_left(other) { precedes(@lists, source, other, before) }
+  }
+}
+
 // Plays every match once. Every later call has to be given the same comparison.
 pub fn Bracket.new(lists: [List<T>], before: fn(T, T) -> Bool) -> Bracket<T> {
   claim result.is_ready(before) and identical(result.lists, lists)
@@ -64,6 +71,14 @@ pub fn Bracket.pop(edit self, before: fn(T, T) -> Bool) -> Source? {
     @is_left(other) == ((old self).is_left(other) and result != other)
   }
 
+  claim match result {
+    some(popped) => (old self).is_left(popped)
+    none => every other: Source { not @is_left(other) }
+  }
+
+  claim if result is some(popped) and can_merge(@lists, before) { @has_passed(popped, before) }
+
+  proof peek_is_first(self, before)
   source = try @peek()
   @fronts[source.list] += 1
   @lists[source.list].prefetch(source.position + prefetch_distance)

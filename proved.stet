@@ -2,13 +2,77 @@
 //
 // A generic function is proved for the types and functions that it's given, so these calls give
 // each merge a record that's compared by one of its fields.
-import ./tournament { Combined, Merged }
+import ./source { Source, is_in, is_older }
+import ./tournament { Combined, Merged, has_true_sources }
 
 pub data Entry { key: Int, value: Int, is_deletion: Bool }
 
 fn by_key(a: Entry, b: Entry) -> Bool { a.key < b.key }
 
-pub fn keep_all(lists: [List<Entry>]) -> List<Merged<Entry>> { tournament.keep_all(lists, by_key) }
+// When everything is kept, the result equals std's stable sort of the lists joined end to end.
+pub fn keep_all_is_a_stable_sort(lists: [List<Entry>]) -> Bool {
+  claim if succeeds { result }
+
+  merged = tournament.keep_all(lists, by_key)
+  joined = join(lists)
+  var sorted = copy joined
+  sorted.sort_with(by_item_key)
+  prove every late in 0..sorted.size {
+    every early in 0..late { by_key_and_age(sorted[early], sorted[late]) }
+  } by {
+    tied_items_kept_order(sorted, joined, early, late, by_item_key)
+  }
+
+  prove merged.strictly_sorted(by_key_and_age)
+  prove every each in merged { joined.has(each) }
+  prove every each in joined { merged.has(each) } by {
+    prove tournament.times_in(merged, each.source) == 1
+  }
+
+  proof same_members_sorted(merged, sorted, by_key_and_age)
+  merged == sorted
+}
+
+fn by_item_key(a: Merged<Entry>, b: Merged<Entry>) -> Bool { a.item.key < b.item.key }
+
+spec fn by_key_and_age(a: Merged<Entry>, b: Merged<Entry>) -> Bool {
+  a.item.key < b.item.key or (a.item.key == b.item.key and is_older(a.source, b.source))
+}
+
+// The lists joined end to end, with each item's source.
+fn join(lists: [List<Entry>]) -> List<Merged<Entry>> {
+  claim is_joined_up_to(result, lists, lists.size, 0)
+
+  var joined = List<Merged<Entry>>()
+  for list, items in lists {
+    invariant is_joined_up_to(joined, lists, list, 0)
+
+    for position, item in items {
+      invariant is_joined_up_to(joined, lists, list, position)
+
+      joined.push(Merged { item, source: Source { list, position } })
+    }
+  }
+
+  joined
+}
+
+spec fn is_joined_up_to(
+  joined: [Merged<Entry>],
+  lists: [List<Entry>],
+  list: Size,
+  position: Size,
+) -> Bool {
+  end = Source { list, position }
+  has_true_sources(joined, lists)
+    and (every late in 0..joined.size {
+      every early in 0..late { is_older(joined[early].source, joined[late].source) }
+    })
+    and (every each in joined { is_older(each.source, end) })
+    and every source: Source {
+      if is_in(lists, source) and is_older(source, end) { tournament.times_in(joined, source) > 0 }
+    }
+}
 
 pub fn keep_newest(lists: [List<Entry>]) -> List<Merged<Entry>> {
   tournament.keep_newest(lists, by_key, entry => entry.is_deletion)

@@ -7,7 +7,7 @@ pub module
 
 import ./bracket { Bracket }
 import ./input { check_sorted, is_first_fault }
-import ./source as origin { are_sorted, item_at }
+import ./source as origin { are_sorted, is_in, is_valid_order, item_at, precedes }
 
 // A list's number, and a position in that list. Both count from 0.
 pub type Source = origin.Source
@@ -29,10 +29,30 @@ pub fn keep_all<T: Copy>(lists: [List<T>], before: fn(T, T) -> Bool) -> List<Mer
   claim (fails Unsorted) == not are_sorted(lists, before)
   claim if fails Unsorted(fault) { is_first_fault(lists, fault, before) }
 
+  // Each item says truly where it came from, none is lost, and none is repeated.
+  claim if succeeds { has_true_sources(result, lists) }
+  claim if succeeds {
+    every source: Source { times_in(result, source) == Int(is_in(lists, source)) }
+  }
+
+  // They're in order of key, then of list, and then of position.
+  claim if succeeds and is_valid_order(before) { is_stably_sorted(result, lists, before) }
+
   check_sorted(lists, before)
   var bracket = Bracket.new(lists, before), merged = List<Merged<T>>()
   merged.reserve(lists.sum(list => list.size))
   while bracket.pop(before) is some(source) {
+    invariant bracket.is_ready(before) and identical(bracket.lists, lists)
+    invariant has_true_sources(merged, lists)
+    invariant every other: Source {
+      times_in(merged, other) == Int(is_in(lists, other) and not bracket.is_left(other))
+    }
+
+    invariant if is_valid_order(before) { is_stably_sorted(merged, lists, before) }
+    invariant if is_valid_order(before) {
+      every each in merged { bracket.has_passed(each.source, before) }
+    }
+
     merged.push(Merged { item: item_at(lists, source), source })
   }
 
@@ -95,4 +115,31 @@ pub fn combine<T: Copy, E>(
   }
 
   merged
+}
+
+// The claims above are written in these terms, and in those of source.stet.
+
+// Whether each item is the one that the lists have at its source.
+pub spec fn has_true_sources<T>(merged: [Merged<T>], lists: [List<T>]) -> Bool {
+  every each in merged {
+    is_in(lists, each.source)
+      and identical(each.item, lists[each.source.list][each.source.position])
+  }
+}
+
+// How many of the items came from this source.
+pub spec fn times_in<T>(merged: [Merged<T>], source: Source) -> Int {
+  merged.count(each => each.source == source)
+}
+
+pub spec fn is_stably_sorted<T>(
+  merged: [Merged<T>],
+  lists: [List<T>],
+  before: fn(T, T) -> Bool,
+) -> Bool {
+  every late in 0..merged.size {
+    every early in 0..late {
+      precedes(lists, merged[early].source, merged[late].source, before)
+    }
+  }
 }
