@@ -2,8 +2,8 @@
 //
 // A generic function is proved for the types and functions that it's given, so these calls give
 // each merge a record that's compared by one of its fields.
-import ./source { Source, is_in, is_older }
-import ./tournament { Combined, Merged, has_true_sources }
+import ./source { Source, have_equal_keys, is_in, is_newest, is_older }
+import ./tournament { Combined, Merged, has_true_sources, times_in }
 
 pub data Entry { key: Int, value: Int, is_deletion: Bool }
 
@@ -25,9 +25,7 @@ pub fn keep_all_is_a_stable_sort(lists: [List<Entry>]) -> Bool {
 
   prove merged.strictly_sorted(by_key_and_age)
   prove every each in merged { joined.has(each) }
-  prove every each in joined { merged.has(each) } by {
-    prove tournament.times_in(merged, each.source) == 1
-  }
+  prove every each in joined { merged.has(each) } by { prove times_in(merged, each.source) == 1 }
 
   proof same_members_sorted(merged, sorted, by_key_and_age)
   merged == sorted
@@ -70,11 +68,53 @@ spec fn is_joined_up_to(
     })
     and (every each in joined { is_older(each.source, end) })
     and every source: Source {
-      if is_in(lists, source) and is_older(source, end) { tournament.times_in(joined, source) > 0 }
+      if is_in(lists, source) and is_older(source, end) { times_in(joined, source) > 0 }
     }
 }
 
+// These say what must never happen to a user's data, without the package's own definitions.
 pub fn keep_newest(lists: [List<Entry>]) -> List<Merged<Entry>> {
+  // An entry is only lost to one with the same key that's in a newer list, or later in its own. So
+  // a marker never hides an entry from a newer list.
+  claim if succeeds {
+    every list, entries in lists {
+      every position, entry in entries {
+        entry.is_deletion
+          or result.any(each => each.item == entry)
+          or entries[position + 1..].any(later => later.key == entry.key)
+          or any newer in list + 1..lists.size { lists[newer].any(other => other.key == entry.key) }
+      }
+    }
+  } by {
+    here = Source { list, position }
+    prove times_in(result, here) == 0
+    prove not is_newest(lists, here, by_key)
+  }
+
+  // No marker comes out, and nothing that a newer list has deleted or replaced.
+  claim if succeeds {
+    every each in result {
+      not each.item.is_deletion and every newer in each.source.list + 1..lists.size {
+        every entry in lists[newer] { entry.key != each.item.key }
+      }
+    }
+  } by {
+    prove times_in(result, each.source) > 0
+    prove is_newest(lists, each.source, by_key)
+    prove every newer in each.source.list + 1..lists.size {
+      every position, entry in lists[newer] { entry.key != each.item.key }
+    } by {
+      prove not have_equal_keys(lists, each.source, Source { list: newer, position }, by_key)
+    }
+  }
+
+  // No key comes out twice.
+  claim if succeeds {
+    every at in 1..result.size { result[at - 1].item.key < result[at].item.key }
+  } by {
+    prove times_in(result, result[at - 1].source) > 0
+  }
+
   tournament.keep_newest(lists, by_key, entry => entry.is_deletion)
 }
 

@@ -30,6 +30,26 @@ pub spec fn precedes<T>(lists: [List<T>], a: Source, b: Source, before: fn(T, T)
     }
 }
 
+// Whether the items at two sources have equal keys.
+pub spec fn have_equal_keys<T>(
+  lists: [List<T>],
+  a: Source,
+  b: Source,
+  before: fn(T, T) -> Bool,
+) -> Bool {
+  is_in(lists, a)
+    and is_in(lists, b)
+    and not before(lists[a.list][a.position], lists[b.list][b.position])
+    and not before(lists[b.list][b.position], lists[a.list][a.position])
+}
+
+// Whether the lists have an item here, and no newer one with an equal key.
+pub spec fn is_newest<T>(lists: [List<T>], source: Source, before: fn(T, T) -> Bool) -> Bool {
+  is_in(lists, source) and every other: Source {
+    if is_older(source, other) { not have_equal_keys(lists, source, other, before) }
+  }
+}
+
 // Whether the comparison is a strict weak order, as any sort needs it to be.
 pub spec fn is_valid_order<T>(before: fn(T, T) -> Bool) -> Bool {
   (every a: T {

@@ -5,9 +5,9 @@
 
 pub module
 
-import ./bracket { Bracket }
+import ./bracket { Bracket, peek_is_first }
 import ./input { check_sorted, is_first_fault }
-import ./source as origin { are_sorted, is_in, is_valid_order, item_at, precedes }
+import ./source as origin { are_sorted, is_in, is_newest, is_valid_order, item_at, precedes }
 
 // A list's number, and a position in that list. Both count from 0.
 pub type Source = origin.Source
@@ -73,12 +73,46 @@ pub fn keep_newest<T: Copy>(
   claim (fails Unsorted) == not are_sorted(lists, before)
   claim if fails Unsorted(fault) { is_first_fault(lists, fault, before) }
 
+  // An entry comes out, once, exactly if it's the newest for its key and isn't a marker.
+  claim if succeeds and is_valid_order(before) {
+    every source: Source {
+      times_in(result, source) == Int(survives(lists, source, before, is_deletion))
+    }
+  }
+
+  claim if succeeds { has_true_sources(result, lists) }
+  claim if succeeds and is_valid_order(before) { is_stably_sorted(result, lists, before) }
+
   check_sorted(lists, before)
   var bracket = Bracket.new(lists, before), merged = List<Merged<T>>()
   while bracket.pop(before) is some(source) {
+    invariant bracket.is_ready(before) and identical(bracket.lists, lists)
+    invariant has_true_sources(merged, lists)
+    invariant if is_valid_order(before) {
+      every other: Source {
+        times_in(merged, other)
+          == Int(survives(lists, other, before, is_deletion) and not bracket.is_left(other))
+      }
+    }
+
+    invariant if is_valid_order(before) { is_stably_sorted(merged, lists, before) }
+    invariant if is_valid_order(before) {
+      every each in merged { bracket.has_passed(each.source, before) }
+    }
+
+    invariant if is_valid_order(before) {
+      every other: Source {
+        if is_in(lists, other) and not bracket.is_left(other) { bracket.has_passed(other, before) }
+      }
+    }
+
     item = item_at(lists, source)
-    is_newest = not bracket.next_ties_with(item, before)
-    if is_newest and not is_deletion(item) { merged.push(Merged { item, source }) }
+    is_hidden = bracket.next_ties_with(item, before)
+    prove if is_valid_order(before) { is_hidden != is_newest(lists, source, before) } by {
+      peek_is_first(bracket, before)
+    }
+
+    if not is_hidden and not is_deletion(item) { merged.push(Merged { item, source }) }
   }
 
   merged
@@ -142,4 +176,14 @@ pub spec fn is_stably_sorted<T>(
       precedes(lists, merged[early].source, merged[late].source, before)
     }
   }
+}
+
+// Whether this entry is the newest for its key, and isn't a deletion marker.
+pub spec fn survives<T>(
+  lists: [List<T>],
+  source: Source,
+  before: fn(T, T) -> Bool,
+  is_deletion: fn(T) -> Bool,
+) -> Bool {
+  is_newest(lists, source, before) and not is_deletion(lists[source.list][source.position])
 }
