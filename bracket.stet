@@ -37,6 +37,13 @@ pub spec fn Bracket.has_passed(self, source: Source, before: fn(T, T) -> Bool) -
   }
 }
 
+// Whether this item's key comes strictly before those of all that are left.
+pub spec fn Bracket.has_passed_key(self, item: T, before: fn(T, T) -> Bool) -> Bool {
+  every other: Source {
+    if @is_left(other) { before(item, @lists[other.list][other.position]) }
+  }
+}
+
 // Plays every match once. Every later call has to be given the same comparison.
 pub fn Bracket.new(lists: [List<T>], before: fn(T, T) -> Bool) -> Bracket<T> {
   claim result.is_ready(before) and identical(result.lists, lists)

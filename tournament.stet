@@ -7,7 +7,9 @@ pub module
 
 import ./bracket { Bracket, peek_is_first }
 import ./input { check_sorted, is_first_fault }
-import ./source as origin { are_sorted, is_in, is_newest, is_valid_order, item_at, precedes }
+import ./source as origin {
+  are_sorted, is_in, is_newest, is_older, is_valid_order, item_at, precedes,
+}
 
 // A list's number, and a position in that list. Both count from 0.
 pub type Source = origin.Source
@@ -131,18 +133,58 @@ pub fn combine<T: Copy, E>(
   claim (fails Unsorted) == not are_sorted(lists, before)
   claim if fails Unsorted(fault) { is_first_fault(lists, fault, before) }
 
+  // Every entry is listed once, among the sources of one item.
+  claim if succeeds {
+    every source: Source { times_listed(result, source) == Int(is_in(lists, source)) }
+  }
+
+  claim if succeeds and is_valid_order(before) { is_grouped_by_key(result, lists, before) }
+
   check_sorted(lists, before)
   var bracket = Bracket.new(lists, before), merged = List<Combined<T>>()
   while bracket.pop(before) is some(first) {
+    invariant bracket.is_ready(before) and identical(bracket.lists, lists)
+    invariant every other: Source {
+      times_listed(merged, other) == Int(is_in(lists, other) and not bracket.is_left(other))
+    }
+
+    invariant if is_valid_order(before) { is_grouped_by_key(merged, lists, before) }
+    invariant if is_valid_order(before) {
+      every each in merged { bracket.has_passed_key(each.item, before) }
+    }
+
     oldest = item_at(lists, first)
     var item = copy oldest, sources: List<Source> = [first]
     while bracket.next_ties_with(oldest, before) and bracket.pop(before) is some(source) {
+      invariant bracket.is_ready(before) and identical(bracket.lists, lists)
+      invariant every other: Source {
+        times_listed(merged, other) + sources.count_of(other)
+          == Int(is_in(lists, other) and not bracket.is_left(other))
+      }
+
+      invariant sources.size >= 1 and sources[0] == first
+      invariant if sources.size == 1 { identical(item, oldest) }
+      invariant if is_valid_order(before) { is_group(sources, oldest, lists, before) }
+      invariant if is_valid_order(before) {
+        every each in sources { bracket.has_passed(each, before) }
+      }
+
       add(edit item, item_at(lists, source))
       sources.push(source)
     }
 
     if sources.size > 1 and (before(item, oldest) or before(oldest, item)) {
       panic("the function that combines equal keys changed the key")
+    }
+
+    prove if is_valid_order(before) { bracket.has_passed_key(oldest, before) } by {
+      peek_is_first(bracket, before)
+    }
+
+    prove if is_valid_order(before) { bracket.has_passed_key(item, before) }
+    prove if is_valid_order(before) { is_group(sources, item, lists, before) }
+    prove if is_valid_order(before) {
+      every each in merged { before(each.item, item) }
     }
 
     merged.push(Combined { item, sources })
@@ -186,4 +228,35 @@ pub spec fn survives<T>(
   is_deletion: fn(T) -> Bool,
 ) -> Bool {
   is_newest(lists, source, before) and not is_deletion(lists[source.list][source.position])
+}
+
+// How many times this source is listed, among all the items.
+pub spec fn times_listed<T>(merged: [Combined<T>], source: Source) -> Int {
+  merged.sum(each => each.sources.count_of(source))
+}
+
+// Whether the items' keys strictly rise, and each item's sources are entries with its key.
+pub spec fn is_grouped_by_key<T>(
+  merged: [Combined<T>],
+  lists: [List<T>],
+  before: fn(T, T) -> Bool,
+) -> Bool {
+  (every each in merged { is_group(each.sources, each.item, lists, before) })
+    and every late in 0..merged.size {
+      every early in 0..late { before(merged[early].item, merged[late].item) }
+    }
+}
+
+// Whether these are one or more entries that have the item's key, oldest first.
+pub spec fn is_group<T>(
+  sources: [Source],
+  item: T,
+  lists: [List<T>],
+  before: fn(T, T) -> Bool,
+) -> Bool {
+  sources.size >= 1
+    and (every source in sources {
+      is_in(lists, source) and are_tied(item, lists[source.list][source.position], before)
+    })
+    and every at in 1..sources.size { is_older(sources[at - 1], sources[at]) }
 }
