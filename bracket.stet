@@ -30,6 +30,9 @@ pub spec fn Bracket.is_left(self, source: Source) -> Bool {
   is_in(@lists, source) and source.position >= @fronts[source.list]
 }
 
+// How many items haven't been popped yet.
+pub spec fn Bracket.left_count(self) -> Int { left_in_first(@lists, @fronts, @lists.size) }
+
 // Whether a stable sort puts this item ahead of all that are left.
 pub spec fn Bracket.has_passed(self, source: Source, before: fn(T, T) -> Bool) -> Bool {
   every other: Source {
@@ -74,6 +77,7 @@ pub fn Bracket.pop(edit self, before: fn(T, T) -> Bool) -> Source? {
   proved require @is_ready(before)
   claim @is_ready(before) and identical(@lists, old @lists)
   claim result == (old self).peek()
+  claim @left_count() == (old self).left_count() - Int(result is not none)
   claim every other: Source {
     @is_left(other) == ((old self).is_left(other) and result != other)
   }
@@ -90,6 +94,7 @@ pub fn Bracket.pop(edit self, before: fn(T, T) -> Bool) -> Source? {
   @fronts[source.list] += 1
   @lists[source.list].prefetch(source.position + prefetch_distance)
   proof only_its_path_changes(@lists, old @fronts, @fronts, @winners, source.list, before)
+  proof one_fewer_is_left(@lists, old @fronts, @fronts, source.list, @lists.size)
   replay(@lists, @fronts, edit @winners, source.list, before)
   source
 }

@@ -9,8 +9,16 @@ pub data Entry { key: Int, value: Int, is_deletion: Bool }
 
 fn by_key(a: Entry, b: Entry) -> Bool { a.key < b.key }
 
+spec fn is_sorted_by_key(lists: [List<Entry>]) -> Bool {
+  every entries in lists {
+    every at in 1..entries.size { entries[at - 1].key <= entries[at].key }
+  }
+}
+
 // When everything is kept, the result equals std's stable sort of the lists joined end to end.
 pub fn keep_all_is_a_stable_sort(lists: [List<Entry>]) -> Bool {
+  claim terminates
+  claim succeeds == is_sorted_by_key(lists)
   claim if succeeds { result }
 
   merged = tournament.keep_all(lists, by_key)
@@ -74,6 +82,9 @@ spec fn is_joined_up_to(
 
 // These say what must never happen to a user's data, without the package's own definitions.
 pub fn keep_newest(lists: [List<Entry>]) -> List<Merged<Entry>> {
+  claim terminates
+  claim succeeds == is_sorted_by_key(lists)
+
   // An entry is only lost to one with the same key that's in a newer list, or later in its own. So
   // a marker never hides an entry from a newer list.
   claim if succeeds {
@@ -119,5 +130,8 @@ pub fn keep_newest(lists: [List<Entry>]) -> List<Merged<Entry>> {
 }
 
 pub fn combine(lists: [List<Entry>]) -> List<Combined<Entry>> {
+  claim terminates
+  claim succeeds == is_sorted_by_key(lists)
+
   tournament.combine(lists, by_key, (edit total, next) => total.value +%= next.value)
 }

@@ -44,6 +44,7 @@ pub fn keep_all<T: Copy>(lists: [List<T>], before: fn(T, T) -> Bool) -> List<Mer
   var bracket = Bracket.new(lists, before), merged = List<Merged<T>>()
   merged.reserve(lists.sum(list => list.size))
   while bracket.pop(before) is some(source) {
+    decreases bracket.left_count()
     invariant bracket.is_ready(before) and identical(bracket.lists, lists)
     invariant has_true_sources(merged, lists)
     invariant every other: Source {
@@ -88,6 +89,7 @@ pub fn keep_newest<T: Copy>(
   check_sorted(lists, before)
   var bracket = Bracket.new(lists, before), merged = List<Merged<T>>()
   while bracket.pop(before) is some(source) {
+    decreases bracket.left_count()
     invariant bracket.is_ready(before) and identical(bracket.lists, lists)
     invariant has_true_sources(merged, lists)
     invariant if is_valid_order(before) {
@@ -143,6 +145,7 @@ pub fn combine<T: Copy, E>(
   check_sorted(lists, before)
   var bracket = Bracket.new(lists, before), merged = List<Combined<T>>()
   while bracket.pop(before) is some(first) {
+    decreases bracket.left_count()
     invariant bracket.is_ready(before) and identical(bracket.lists, lists)
     invariant every other: Source {
       times_listed(merged, other) == Int(is_in(lists, other) and not bracket.is_left(other))
@@ -153,9 +156,12 @@ pub fn combine<T: Copy, E>(
       every each in merged { bracket.has_passed_key(each.item, before) }
     }
 
+    spec left_at_first = bracket.left_count()
     oldest = item_at(lists, first)
     var item = copy oldest, sources: List<Source> = [first]
     while bracket.next_ties_with(oldest, before) and bracket.pop(before) is some(source) {
+      decreases bracket.left_count()
+      invariant bracket.left_count() <= left_at_first
       invariant bracket.is_ready(before) and identical(bracket.lists, lists)
       invariant every other: Source {
         times_listed(merged, other) + sources.count_of(other)
