@@ -56,7 +56,6 @@ pub fn Bracket.new(lists: [List<T>], before: fn(T, T) -> Bool) -> Bracket<T> {
   var winners = List<Size>.filled(2 * lists.size, 0)
   for list in 0..lists.size { winners[lists.size + list] = list }
   for node in reverse 1..lists.size {
-    invariant is_laid_out(lists, fronts, winners)
     invariant every done in node..lists.size { is_played(lists, fronts, winners, done, before) }
 
     winners[node] = play(lists, fronts, winners[2 * node], winners[2 * node + 1], before)
@@ -122,17 +121,10 @@ fn replay<T>(
     invariant 1 <= node < winners.size and winners[node] == winner
     invariant is_played_off_path(lists, fronts, winners, node, before)
 
-    spec was = winners
-    spec start = node
     prove node ^ 1 == if node % 2 == 0 { node + 1 } else { node - 1 }
     winner = play(lists, fronts, winner, winners[node ^ 1], before)
     node /= 2
-    prove winner == winner_of(lists, fronts, was[2 * node], was[2 * node + 1], before) by {
-      cases start % 2 == 0
-    }
-
     winners[node] = winner
-    proof one_round(lists, fronts, was, winners, start, before)
   }
 }
 

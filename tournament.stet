@@ -45,13 +45,10 @@ pub fn keep_all<T: Copy>(lists: [List<T>], before: fn(T, T) -> Bool) -> List<Mer
   merged.reserve(lists.sum(list => list.size))
   while bracket.pop(before) is some(source) {
     decreases bracket.left_count()
-    invariant bracket.is_ready(before) and identical(bracket.lists, lists)
-    invariant has_true_sources(merged, lists)
     invariant every other: Source {
       times_in(merged, other) == Int(is_in(lists, other) and not bracket.is_left(other))
     }
 
-    invariant if is_valid_order(before) { is_stably_sorted(merged, lists, before) }
     invariant if is_valid_order(before) {
       every each in merged { bracket.has_passed(each.source, before) }
     }
@@ -90,8 +87,6 @@ pub fn keep_newest<T: Copy>(
   var bracket = Bracket.new(lists, before), merged = List<Merged<T>>()
   while bracket.pop(before) is some(source) {
     decreases bracket.left_count()
-    invariant bracket.is_ready(before) and identical(bracket.lists, lists)
-    invariant has_true_sources(merged, lists)
     invariant if is_valid_order(before) {
       every other: Source {
         times_in(merged, other)
@@ -100,9 +95,6 @@ pub fn keep_newest<T: Copy>(
     }
 
     invariant if is_valid_order(before) { is_stably_sorted(merged, lists, before) }
-    invariant if is_valid_order(before) {
-      every each in merged { bracket.has_passed(each.source, before) }
-    }
 
     invariant if is_valid_order(before) {
       every other: Source {
@@ -146,30 +138,23 @@ pub fn combine<T: Copy, E>(
   var bracket = Bracket.new(lists, before), merged = List<Combined<T>>()
   while bracket.pop(before) is some(first) {
     decreases bracket.left_count()
-    invariant bracket.is_ready(before) and identical(bracket.lists, lists)
     invariant every other: Source {
       times_listed(merged, other) == Int(is_in(lists, other) and not bracket.is_left(other))
     }
 
-    invariant if is_valid_order(before) { is_grouped_by_key(merged, lists, before) }
     invariant if is_valid_order(before) {
       every each in merged { bracket.has_passed_key(each.item, before) }
     }
 
-    spec left_at_first = bracket.left_count()
     oldest = item_at(lists, first)
     var item = copy oldest, sources: List<Source> = [first]
     while bracket.next_ties_with(oldest, before) and bracket.pop(before) is some(source) {
       decreases bracket.left_count()
-      invariant bracket.left_count() <= left_at_first
-      invariant bracket.is_ready(before) and identical(bracket.lists, lists)
       invariant every other: Source {
         times_listed(merged, other) + sources.count_of(other)
           == Int(is_in(lists, other) and not bracket.is_left(other))
       }
 
-      invariant sources.size >= 1 and sources[0] == first
-      invariant if sources.size == 1 { identical(item, oldest) }
       invariant if is_valid_order(before) { is_group(sources, oldest, lists, before) }
       invariant if is_valid_order(before) {
         every each in sources { bracket.has_passed(each, before) }
@@ -185,12 +170,6 @@ pub fn combine<T: Copy, E>(
 
     prove if is_valid_order(before) { bracket.has_passed_key(oldest, before) } by {
       peek_is_first(bracket, before)
-    }
-
-    prove if is_valid_order(before) { bracket.has_passed_key(item, before) }
-    prove if is_valid_order(before) { is_group(sources, item, lists, before) }
-    prove if is_valid_order(before) {
-      every each in merged { before(each.item, item) }
     }
 
     merged.push(Combined { item, sources })

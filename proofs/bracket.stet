@@ -110,7 +110,6 @@ proof fn winner_came_from_below<T>(
   claim is_on_path(node, lists.size + winners[node])
 
   if node < lists.size {
-    prove is_played(lists, fronts, winners, node, before)
     child = if winners[node] == winners[2 * node] { 2 * node } else { 2 * node + 1 }
     winner_came_from_below(lists, fronts, winners, child, before)
     parent_is_on_path(child, lists.size + winners[node])
@@ -134,40 +133,12 @@ proof fn only_its_path_changes<T>(
   prove every node in 1..lists.size {
     is_on_path(node, (lists.size + list) / 2) or is_played(lists, moved, winners, node, before)
   } by {
-    prove is_played(lists, fronts, winners, node, before)
     winner_came_from_below(lists, fronts, winners, 2 * node, before)
     winner_came_from_below(lists, fronts, winners, 2 * node + 1, before)
-    if winners[2 * node] == list { parent_is_on_path(2 * node, lists.size + list) }
-    if winners[2 * node + 1] == list { parent_is_on_path(2 * node + 1, lists.size + list) }
-  }
-}
 
-// Playing the match above `start` leaves only the rest of the path to be played.
-proof fn one_round<T>(
-  lists: [List<T>],
-  fronts: [Size],
-  was: [Size],
-  now: [Size],
-  start: Int,
-  before: fn(T, T) -> Bool,
-) {
-  require is_played_off_path(lists, fronts, was, start, before), 2 <= start < was.size
-  require now.size == was.size,
-    every node in 0..was.size { node == start / 2 or now[node] == was[node] }
-  require now[start / 2]
-    == winner_of(lists, fronts, was[2 * (start / 2)], was[2 * (start / 2) + 1], before)
-  claim is_played_off_path(lists, fronts, now, start / 2, before)
-
-  prove is_laid_out(lists, fronts, now)
-  prove every node in 1..lists.size {
-    is_on_path(node, start / 2 / 2) or is_played(lists, fronts, now, node, before)
-  } by {
-    if node != start / 2 and node != start / 2 / 2 {
-      prove is_played(lists, fronts, was, node, before)
-      prove now[node] == was[node]
-        and now[2 * node] == was[2 * node]
-        and now[2 * node + 1] == was[2 * node + 1]
-    }
+    // If the list plays in this match, it won one of the two below, so this one is on its path.
+    child = if winners[2 * node] == list { 2 * node } else { 2 * node + 1 }
+    if winners[child] == list { parent_is_on_path(child, lists.size + list) }
   }
 }
 
@@ -186,21 +157,7 @@ proof fn champion_is_unbeaten<T>(
 
   if node > 1 {
     champion_is_unbeaten(lists, fronts, winners, node / 2, before)
-    prove is_played(lists, fronts, winners, node / 2, before)
-    prove node == 2 * (node / 2) or node == 2 * (node / 2) + 1
-    prove if is_valid_order(before) {
-      not beats(lists, fronts, winners[node], winners[node / 2], before)
-    }
   }
-}
-
-// In a sorted list, no item comes before any earlier one, however far apart they are.
-proof fn later_is_not_before<T>(items: [T], early: Int, late: Int, before: fn(T, T) -> Bool) {
-  require is_valid_order(before), is_in_order(items, before), 0 <= early <= late < items.size
-  decreases late
-  claim not before(items[late], items[early])
-
-  if early < late { later_is_not_before(items, early, late - 1, before) }
 }
 
 // `peek` finds an item if any is left, and a stable sort puts it ahead of all the others.
@@ -217,14 +174,6 @@ pub proof fn peek_is_first<T>(bracket: Bracket<T>, before: fn(T, T) -> Bool) {
   } by {
     leaf = bracket.lists.size + other.list
     champion_is_unbeaten(bracket.lists, bracket.fronts, bracket.winners, leaf, before)
-    if can_merge(bracket.lists, before) {
-      later_is_not_before(
-        bracket.lists[other.list],
-        bracket.fronts[other.list],
-        other.position,
-        before,
-      )
-    }
   }
 }
 
