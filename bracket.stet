@@ -18,16 +18,18 @@ pub type Bracket<T> {
   // The list that won at each node. Node 0 isn't used.
   winners: List<Size>,
 }
-  claim is_laid_out(@lists, @fronts, @winners)
 
 // Whether the results that the bracket holds are those that this comparison gives.
+//
+// The claims here have this as a condition. As a `proved require` or a claim on the type, every
+// program that imports the package would have to prove it again for its own comparison.
 pub spec fn Bracket.is_ready(self, before: fn(T, T) -> Bool) -> Bool {
   is_all_played(@lists, @fronts, @winners, before)
 }
 
 // Whether the lists have an item here that hasn't been popped yet.
 pub spec fn Bracket.is_left(self, source: Source) -> Bool {
-  is_in(@lists, source) and source.position >= @fronts[source.list]
+  is_in(@lists, source) and source.list < @fronts.size and source.position >= @fronts[source.list]
 }
 
 // How many items haven't been popped yet.
@@ -73,27 +75,40 @@ pub fn Bracket.peek(self) -> Source? {
 
 // Returns what `peek` would, and moves past that item.
 pub fn Bracket.pop(edit self, before: fn(T, T) -> Bool) -> Source? {
-  proved require @is_ready(before)
-  claim @is_ready(before) and identical(@lists, old @lists)
-  claim result == (old self).peek()
-  claim @left_count() == (old self).left_count() - Int(result is not none)
-  claim every other: Source {
-    @is_left(other) == ((old self).is_left(other) and result != other)
+  spec was_ready = (old self).is_ready(before)
+
+  claim identical(@lists, old @lists)
+  claim if was_ready { @is_ready(before) and result == (old self).peek() }
+  claim if was_ready {
+    @left_count() == (old self).left_count() - Int(result is not none)
   }
 
-  claim match result {
-    some(popped) => (old self).is_left(popped)
-    none => every other: Source { not @is_left(other) }
+  claim if was_ready {
+    every other: Source {
+      @is_left(other) == ((old self).is_left(other) and result != other)
+    }
   }
 
-  claim if result is some(popped) and can_merge(@lists, before) { @has_passed(popped, before) }
+  claim if was_ready {
+    match result {
+      some(popped) => (old self).is_left(popped)
+      none => every other: Source { not @is_left(other) }
+    }
+  }
 
-  proof peek_is_first(self, before)
+  claim if was_ready and result is some(popped) and can_merge(@lists, before) {
+    @has_passed(popped, before)
+  }
+
+  proof if was_ready { peek_is_first(self, before) }
   source = try @peek()
   @fronts[source.list] += 1
   @lists[source.list].prefetch(source.position + prefetch_distance)
-  proof only_its_path_changes(@lists, old @fronts, @fronts, @winners, source.list, before)
-  proof one_fewer_is_left(@lists, old @fronts, @fronts, source.list, @lists.size)
+  proof if was_ready {
+    only_its_path_changes(@lists, old @fronts, @fronts, @winners, source.list, before)
+    one_fewer_is_left(@lists, old @fronts, @fronts, source.list, @lists.size)
+  }
+
   replay(@lists, @fronts, edit @winners, source.list, before)
   source
 }
@@ -112,14 +127,15 @@ fn replay<T>(
   list: Size,
   before: fn(T, T) -> Bool,
 ) {
-  proved require list < lists.size
-  proved require is_played_off_path(lists, fronts, winners, lists.size + list, before)
-  claim is_all_played(lists, fronts, winners, before)
+  spec is_only_path_stale =
+    list < lists.size and is_played_off_path(lists, fronts, old winners, lists.size + list, before)
+
+  claim if is_only_path_stale { is_all_played(lists, fronts, winners, before) }
 
   var node = lists.size + list, winner = list
   while node > 1 {
-    invariant 1 <= node < winners.size and winners[node] == winner
-    invariant is_played_off_path(lists, fronts, winners, node, before)
+    invariant if is_only_path_stale { 1 <= node < winners.size and winners[node] == winner }
+    invariant if is_only_path_stale { is_played_off_path(lists, fronts, winners, node, before) }
 
     prove node ^ 1 == if node % 2 == 0 { node + 1 } else { node - 1 }
     winner = play(lists, fronts, winner, winners[node ^ 1], before)

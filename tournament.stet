@@ -45,6 +45,7 @@ pub fn keep_all<T: Copy>(lists: [List<T>], before: fn(T, T) -> Bool) -> List<Mer
   merged.reserve(lists.sum(list => list.size))
   while bracket.pop(before) is some(source) {
     decreases bracket.left_count()
+    invariant bracket.is_ready(before)
     invariant every other: Source {
       times_in(merged, other) == Int(is_in(lists, other) and not bracket.is_left(other))
     }
@@ -87,6 +88,7 @@ pub fn keep_newest<T: Copy>(
   var bracket = Bracket.new(lists, before), merged = List<Merged<T>>()
   while bracket.pop(before) is some(source) {
     decreases bracket.left_count()
+    invariant bracket.is_ready(before)
     invariant if is_valid_order(before) {
       every other: Source {
         times_in(merged, other)
@@ -138,6 +140,7 @@ pub fn combine<T: Copy, E>(
   var bracket = Bracket.new(lists, before), merged = List<Combined<T>>()
   while bracket.pop(before) is some(first) {
     decreases bracket.left_count()
+    invariant bracket.is_ready(before)
     invariant every other: Source {
       times_listed(merged, other) == Int(is_in(lists, other) and not bracket.is_left(other))
     }
@@ -150,6 +153,7 @@ pub fn combine<T: Copy, E>(
     var item = copy oldest, sources: List<Source> = [first]
     while bracket.next_ties_with(oldest, before) and bracket.pop(before) is some(source) {
       decreases bracket.left_count()
+      invariant bracket.is_ready(before)
       invariant every other: Source {
         times_listed(merged, other) + sources.count_of(other)
           == Int(is_in(lists, other) and not bracket.is_left(other))
