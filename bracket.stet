@@ -106,7 +106,6 @@ pub fn Bracket.pop(edit self, before: fn(T, T) -> Bool) -> Source? {
   @lists[source.list].prefetch(source.position + prefetch_distance)
   proof if was_ready {
     only_its_path_changes(@lists, old @fronts, @fronts, @winners, source.list, before)
-    one_fewer_is_left(@lists, old @fronts, @fronts, source.list, @lists.size)
   }
 
   replay(@lists, @fronts, edit @winners, source.list, before)

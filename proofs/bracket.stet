@@ -187,19 +187,3 @@ spec fn left_in_first<T>(lists: [List<T>], fronts: [Size], count: Int) -> Int {
   in_last = if has_front(lists, fronts, last) { lists[last].size - fronts[last] } else { 0 }
   left_in_first(lists, fronts, last) + in_last
 }
-
-proof fn one_fewer_is_left<T>(
-  lists: [List<T>],
-  fronts: [Size],
-  moved: [Size],
-  list: Int,
-  count: Int,
-) {
-  require has_front(lists, fronts, list), moved.size == fronts.size
-  require every other in 0..fronts.size { moved[other] == fronts[other] + Int(other == list) }
-  decreases max(count, 0)
-  claim left_in_first(lists, moved, count)
-    == left_in_first(lists, fronts, count) - Int(list < count)
-
-  if count > 0 { one_fewer_is_left(lists, fronts, moved, list, count - 1) }
-}
