@@ -33,3 +33,19 @@ That prints `b is from list 1, position 1`. demo/main.stet shows all three merge
 - If `add` fails, `combine` fails with the same failure.
 - **If you merge only some of your files,** the markers still have to hide entries in the older ones. Pass `_ => false` for `is_deletion`, which keeps the markers that win.
 - The lists are only read, and the result holds copies of their items.
+
+## Speed
+bench/main.stet merges 500 lists of 10,000 items. On one machine, each merge took about 0.45 s with numbers as keys, and 1.1 s with text. Joining the lists and sorting them took 0.23 s and 1.55 s, so for plain numbers a sort is quicker. Besides the result, a merge keeps three numbers for each list.
+
+## What's proved
+- Each merge refuses exactly the unsorted inputs, and names the first such list and its first offending position.
+- `keep_all` gives the same result as a stable sort of the lists joined end to end, sources included.
+- `keep_newest` gives each key's newest entry unless that's a marker, in order and with its true source, and nothing else. So a marker never hides an entry from a newer list, and a deleted key never comes back.
+- `combine` lists every entry once among its results' sources, grouped by key, with the groups in order and each group oldest first.
+- Each merge ends.
+
+The merges are generic, and the proofs are checked for particular uses. All of the above is proved for records that are compared by an Int key (proved.stet). The merges' own claims are also proved for the numbers and text that the demo and the benchmark use. They're about calls that don't panic.
+
+**Only tested:** the value that `combine` builds with `add`, that `add`'s failure reaches the caller, and the number of comparisons. The tests also compare each merge with a plain model, on generated lists and on a million entries.
+
+**Checked at run time,** with a panic: that `add` hasn't changed a key, that `before` doesn't put a list's first item before itself, as `<=` would, and the bracket's own indexes. Nothing checks that `before` is a consistent order otherwise.
