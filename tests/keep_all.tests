@@ -41,17 +41,3 @@ test "a bracket of any size is stable, whether or not it's a power of two" {
 
   expect keep_all(lists, by_key) == stable_sort(lists)
 }
-
-test "an item costs one comparison for each round of the bracket" {
-  (count, rounds) = each((1, 0), (2, 1), (5, 3), (256, 8), (300, 9))
-  lists = List.filled_by(count, list => List.filled_by(20, position => position * count + list))
-  var comparisons = 0
-  merged = keep_all(lists, (a, b) => {
-    comparisons += 1
-    a < b
-  })
-
-  first_matches = count - 1
-  input_checks = merged.size
-  expect comparisons <= input_checks + first_matches + merged.size * rounds
-}

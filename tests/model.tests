@@ -6,6 +6,8 @@ pub type Key = Int where 0 <= it <= 5
 
 pub data Entry { key: Key, value: u8 = 0, is_deletion: Bool = false }
 
+pub type Merge = keep_all | keep_newest | combine
+
 pub fn by_key(a: Entry, b: Entry) -> Bool { a.key < b.key }
 
 pub fn at(list: Size, position: Size) -> Source { Source { list, position } }

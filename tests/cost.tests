@@ -1,0 +1,53 @@
+// An item costs one replay of the winner's path, and not a look at every list.
+import tournament { combine, keep_all, keep_newest }
+import ./model { Merge }
+
+const list_size = 20
+
+type Shape = interleaved | one_after_another | last_list_first | copies | all_equal
+
+fn key_at(shape: Shape, count: Size, list: Size, position: Size) -> Int {
+  match shape {
+    :interleaved => position * count + list
+    :one_after_another => list * list_size + position
+    :last_list_first => (count - list) * list_size + position
+    :copies => position
+    :all_equal => 0
+  }
+}
+
+fn counted_less(a: Int, b: Int, edit comparisons: Int) -> Bool {
+  comparisons += 1
+  a < b
+}
+
+fn comparisons_in(merge: Merge, lists: [List<Int>]) -> Int {
+  var made = 0
+  match merge {
+    :keep_all => _ = keep_all(lists, (a, b) => counted_less(a, b, edit made))
+    :keep_newest => _ = keep_newest(lists, (a, b) => counted_less(a, b, edit made), n => n % 3 == 0)
+    :combine => _ = combine(lists, (a, b) => counted_less(a, b, edit made), (edit _, _) => {})
+  }
+
+  made
+}
+
+test "an item costs one comparison for each round of the bracket, and a few more" {
+  merge = each(Merge.all)
+  shape = each(Shape.all)
+  (count, rounds) = each((1, 0), (2, 1), (5, 3), (256, 8), (300, 9))
+  lists = List.filled_by(count, list => {
+    List.filled_by(list_size, position => key_at(shape, count, list, position))
+  })
+
+  items = count * list_size
+  input_checks = items
+  first_matches = count - 1
+  tie_checks = match merge {
+    :keep_all => 0
+    :keep_newest => items
+    :combine => 2 * items  // A key with several entries takes two more, to see that it's unchanged.
+  }
+
+  expect comparisons_in(merge, lists) <= input_checks + first_matches + items * rounds + tie_checks
+}
