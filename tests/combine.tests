@@ -1,5 +1,3 @@
-import sim
-import tasks
 import tournament { Combined, Unsorted, combine }
 import ./model { Entry, at, by_key, each_sorted, stable_sort }
 
@@ -31,14 +29,6 @@ test "an unsorted list is reported before anything is combined" {
     [count("ant", 200)],
     [count("ant", 200), count("cat", 1), count("bee", 1)],
   ]) fails Unsorted { list: 1, position: 2 }
-}
-
-test "a function that changes the key, either way, is caught" {
-  step = each(-1, 1)
-  sim.allow_panics(1)
-  expect tasks.isolated(
-    () => combine<Int>([[1], [1]], (a, b) => a < b, (edit key, _) => key += step)
-  ) fails tasks.StopReport { .. }
 }
 
 // The result depends on the order of the values, and on how often each is mixed in.

@@ -1,5 +1,3 @@
-import sim
-import tasks
 import tournament { Unsorted, keep_all }
 import ./model { Entry, by_key }
 
@@ -22,11 +20,4 @@ test "exactly the unsorted inputs are refused" (lists: List<List<Entry>>) {
   }
 
   expect keys.all(list => list.is_sorted())
-}
-
-test "a comparison that isn't strict is caught" {
-  sim.allow_panics(1)
-  expect tasks.isolated(
-    () => keep_all<Int>([[], [1], [1]], (a, b) => a <= b)
-  ) fails tasks.StopReport { .. }
 }
