@@ -4,8 +4,11 @@
 - **Which list is the newest?** The spec doesn't say. Here it's the last one, so that age follows the order of "the lists joined end to end".
 - **May one list hold a key twice?** Here it may, and the later position counts as newer. So a marker hides the equal entries before it in its own list, and not those after it.
 - **Does a winning deletion marker come out?** Here it doesn't. A caller who merges only some of the files, and needs the markers to go on hiding older ones, says that nothing is a marker.
+- **What if the comparison isn't a consistent order, as `<` isn't with a NaN?** The spec takes it for granted. Here a NaN that's found is the caller's bug, and panics. But a merge knows keys only through the comparison, so it can't find every one. If all other keys are equal, `<` answers for a NaN just as it does for that key, and a NaN marker hides it. Finding that would take a key function in place of the spec's comparison.
 
 ## Rules that must always hold
+Rules 1 and 3 to 6 speak of order and of equal keys, and those are whatever the comparison says. So they need it to be a consistent order, as any sort does, and rule 8 is for one that isn't.
+
 1. When everything is kept, I get exactly a stable sort of my lists joined end to end: nothing is lost or repeated, and equal keys stay in their order.
 2. Each item that comes out tells me truly which list and position it came from.
 3. A deletion marker never hides an entry from a newer list, or an entry with another key.
@@ -13,10 +16,12 @@
 5. When equal keys are combined, each key comes out once, and every entry is counted once, oldest first.
 6. An unsorted input is never merged. I'm told its list and first offending position, and sorted inputs are never refused.
 7. Each item costs one replay of the winner's path, and not a look at every list.
+8. If my float keys aren't all equal, a NaN among them is never merged. The one exception is that the very first key is NaN, and NaNs also separate every two keys that differ.
 
 ## Other rules
 - Lists and positions count from 0.
 - If several lists are unsorted, the lowest-numbered is reported. The offending position is that of the item which comes before the previous one.
 - A comparison that puts a list's first item before itself, as `<=` does, is the caller's bug, and panics.
+- A key that's found to tie with two keys that differ, as a NaN does, panics. If a list is also unsorted, that's reported instead.
 - Every list is checked before the caller's combining function is first called.
 - A combining function that changes its item's key is the caller's bug, and panics, since the result could be out of order.

@@ -27,7 +27,8 @@ That prints `b is from list 1, position 1`. demo/main.stet shows all three merge
 | `combine(lists, before, add)` | folded into one item, oldest first, by a function such as `(edit total, next) => total.count += next.count` | `item`, `sources` |
 | `keep_newest(lists, before, is_deletion)` | settled in favor of the newest entry. If that's a marker, the key is left out | `item`, `source` |
 
-- `before(a, b)` says whether a's key comes strictly before b's, as for `sort_with`. Use `<` or `>`, and not `<=` or `>=`. Keys are equal if neither is before the other, so a NaN can't be a key.
+- `before(a, b)` says whether a's key comes strictly before b's, as for `sort_with`. Use `<` or `>`, and not `<=` or `>=`. Keys are equal if neither is before the other.
+- **If a float key may be NaN,** give it a place in the order, as `a < b or (b.is_nan() and not a.is_nan())` does. With a plain `<` it ties with every key, and the merge panics if it can see that. It can't always: if all other keys are equal, the NaN passes for one of them.
 - A later list is newer, and so is a later position in one list. Lists and positions count from 0.
 - If a list isn't sorted, the call fails with `Unsorted { list, position }`, for the first such list and its first item that comes before the previous one.
 - If `add` fails, `combine` fails with the same failure.
@@ -48,4 +49,4 @@ The merges are generic, and the proofs are checked for particular uses. All of t
 
 **Only tested:** the value that `combine` builds with `add`, that `add`'s failure reaches the caller, and the number of comparisons. The tests also compare each merge with a plain model, on generated lists and on a million entries.
 
-**Checked at run time,** with a panic: that `add` hasn't changed a key, that `before` doesn't put a list's first item before itself, as `<=` would, and the bracket's own indexes. Nothing checks that `before` is a consistent order otherwise.
+**Checked at run time,** with a panic: that `add` hasn't changed a key, that `before` doesn't put a list's first item before itself, as `<=` would, that no key ties with two keys that were found to differ, as a NaN would, and the bracket's own indexes. Nothing checks that `before` is a consistent order otherwise.

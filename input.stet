@@ -1,6 +1,6 @@
 // Checks the lists before they're merged.
 
-import ./source { are_sorted, is_in_order }
+import ./source { Source, are_sorted, is_in_order, item_at }
 
 // The item at this position comes before the previous one in its list. Both numbers count from 0.
 pub data Unsorted { list: Size, position: Size }
@@ -24,6 +24,46 @@ pub fn check_sorted<T>(lists: [List<T>], before: fn(T, T) -> Bool) fails Unsorte
       if before(items[position], items[position - 1]) { fail Unsorted { list, position } }
     }
   }
+
+  check_comparable(lists, before)
+}
+
+// Panics if an item ties with two keys that differ, as a NaN does. It would pass for sorted
+// anywhere, and a marker with such a key would hide whichever entry it came to stand beside.
+//
+// Any two keys that differ will show it, so every item is tried against the same two.
+fn check_comparable<T>(lists: [List<T>], before: fn(T, T) -> Bool) {
+  (low, high) = find_ordered_pair(lists, before) else return
+  lower = item_at(lists, low)
+  higher = item_at(lists, high)
+  for items in lists {
+    for item in items {
+      if not before(lower, item) and not before(item, higher) {
+        panic("a key ties with two keys that differ, as a NaN does")
+      }
+    }
+  }
+}
+
+// Looks for two items of which one comes before the other, and returns them in that order. Trying
+// every pair would take too long, so each item meets the very first one and, since that may be the
+// NaN, the previous one.
+fn find_ordered_pair<T>(lists: [List<T>], before: fn(T, T) -> Bool) -> (Source, Source)? {
+  first = Source { list: try lists.find_where(items => not items.is_empty()), position: 0 }
+  var previous = first
+  for list, items in lists {
+    for position, item in items {
+      here = Source { list, position }
+      for other in [first, previous] {
+        if before(item_at(lists, other), item) { return (other, here) }
+        if before(item, item_at(lists, other)) { return (here, other) }
+      }
+
+      previous = here
+    }
+  }
+
+  none
 }
 
 // Whether this item is out of order, and none before it is, in its own list or an earlier one.

@@ -32,6 +32,17 @@ fn comparisons_in(merge: Merge, lists: [List<Int>]) -> Int {
   made
 }
 
+// Finding two keys that differ takes up to four comparisons for each item that's passed over. Then
+// an item takes one if it's above the lower of those keys, and otherwise two.
+fn nan_checks(shape: Shape, count: Size) -> Int {
+  items = count * list_size
+  match shape {
+    :all_equal => 4 * items
+    :last_list_first => 8 + 2 * items
+    else => 8 + items + count
+  }
+}
+
 test "an item costs one comparison for each round of the bracket, and a few more" {
   merge = each(Merge.all)
   shape = each(Shape.all)
@@ -41,7 +52,7 @@ test "an item costs one comparison for each round of the bracket, and a few more
   })
 
   items = count * list_size
-  input_checks = items
+  input_checks = items + nan_checks(shape, count)
   first_matches = count - 1
   tie_checks = match merge {
     :keep_all => 0

@@ -6,6 +6,7 @@ import tournament { combine, keep_all, keep_newest }
 import ./model { Merge }
 
 const not_strict = "the comparison puts an item before itself: use < or >, and not <= or >="
+const no_order = "a key ties with two keys that differ, as a NaN does"
 const key_changed = "the function that combines equal keys changed the key"
 
 // The message that the work panics with, or none if it doesn't.
@@ -35,6 +36,64 @@ test "it's caught whichever list has the only items, and however many there are"
   items = each<List<Int>>([1], [1, 1], [1, 2, 3])
   lists = List.filled_by(count, list => if list == filled { copy items } else { List<Int>() })
   expect panic_of(() => run(merge, lists, (a, b) => a <= b)) == not_strict
+}
+
+const nan = F64.nan()
+
+test "a NaN can't make an unsorted list pass for sorted" {
+  merge = each(Merge.all)
+  expect panic_of(() => run<F64>(merge, [[3.0, nan, 1.0], [2.0]], (a, b) => a < b)) == no_order
+  expect panic_of(() => run<F64>(merge, [[3.0, nan, 1.0]], (a, b) => a < b)) == no_order
+}
+
+data Reading { key: F64, is_deletion: Bool = false }
+
+fn live_keys(lists: [List<Reading>], before: fn(F64, F64) -> Bool) -> List<F64> {
+  keep_newest(lists, (a, b) => before(a.key, b.key), reading => reading.is_deletion)
+    .map(each => each.item.key)
+}
+
+const nan_marker = Reading { key: nan, is_deletion: true }
+
+test "a marker whose key is NaN is caught before it hides anything" {
+  lists: List<List<Reading>> = [[Reading { key: 1.0 }, Reading { key: 2.0 }], [nan_marker]]
+  expect panic_of(() => _ = live_keys(lists, (a, b) => a < b)) == no_order
+}
+
+// `<` gives the same answers for 1 and NaN as for 1 and 1. See the open question in NOTES.md.
+test "beside just one other key, a NaN passes for that key, unless the comparison gives it a place" {
+  lists: List<List<Reading>> = [[Reading { key: 1.0 }], [nan_marker]]
+  expect live_keys(lists, (a, b) => a < b).is_empty()
+  expect live_keys(lists, (a, b) => a < b or (b.is_nan() and not a.is_nan())) == [1.0]
+}
+
+test "one NaN is caught wherever it is, among any keys that aren't all equal" {
+  layout = each<List<List<F64>>>(
+    [[], [1.0, 1.0, 2.0], []],
+    [[1.0], [2.0]],
+    [[2.0, 2.0], [], [1.0]],
+    [[1.0], [1.0], [1.0, 5.0]],
+  )
+
+  var lists = copy layout
+  list = each(0..lists.size)
+  lists[list].insert(each(0..=lists[list].size), nan)
+  expect panic_of(() => run(:keep_all, lists, (a, b) => a < b)) == no_order
+}
+
+test "NaNs that were sorted to the start or the end of every list are caught" {
+  lists = each<List<List<F64>>>(
+    [[nan, nan, 1.0, 2.0], [nan, nan, 3.0]],
+    [[1.0, nan, nan], [2.0, nan, nan]],
+  )
+
+  expect panic_of(() => run(:keep_all, lists, (a, b) => a < b)) == no_order
+}
+
+test "infinities, and zeros of either sign, are keys like any other" {
+  huge = F64.infinity()
+  merged = keep_all<F64>([[0.0, huge, huge], [-huge, -0.0]], (a, b) => a < b)
+  expect merged.map(each => each.source.list) == [1, 0, 1, 0, 0]
 }
 
 test "a function that changes the key, either way, is caught" {
