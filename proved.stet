@@ -3,7 +3,9 @@
 // A generic function is proved for the types and functions that it's given, so these calls give
 // each merge a record that's compared by one of its fields.
 import ./source { Source, have_equal_keys, is_in, is_newest, is_older }
-import ./tournament { Combined, Merged, has_true_sources, times_in }
+import ./tournament {
+  Combined, Merged, folded, has_true_sources, is_grouped_by_key, times_listed, times_in,
+}
 
 pub data Entry { key: Int, value: Int, is_deletion: Bool }
 
@@ -128,4 +130,101 @@ pub fn combine(lists: [List<Entry>]) -> List<Combined<Entry>> {
   claim succeeds == is_sorted_by_key(lists)
 
   tournament.combine(lists, by_key, (edit total, next) => total.value +%= next.value)
+}
+
+pub data Overflow {}
+
+fn add_value(edit total: Entry, next: Entry) fails Overflow {
+  total.value = total.value.checked_add(next.value) else fail Overflow {}
+}
+
+// No amount is lost, counted twice or put under another key, and an overflow is never passed over.
+pub fn totals(lists: [List<Entry>]) -> List<Combined<Entry>> {
+  claim if succeeds {
+    every each in result { each.item.value == sum_at(each.sources, lists) }
+  }
+
+  claim if succeeds {
+    every each in result {
+      every source: Source {
+        each.sources.count_of(source) == Int(has_key(lists, source, each.item.key))
+      }
+    }
+  }
+
+  combined = add_up(lists, add_value)
+  prove every at, each in combined {
+    every source: Source {
+      each.sources.count_of(source) == Int(has_key(lists, source, each.item.key))
+    }
+  } by {
+    prove times_listed(combined, source) == Int(is_in(lists, source))
+    listed_under_its_key(combined, lists, at, source)
+  }
+
+  combined
+}
+
+// The prover only matches the lemma's `folded` with the one in combine's claim if `add` reaches
+// both as a parameter of the same generic type.
+fn add_up<E>(lists: [List<Entry>], add: fn(edit Entry, Entry) fails E) -> List<Combined<Entry>> {
+  claim if succeeds {
+    every each in result { each.item.value == sum_at(each.sources, lists) }
+  } by {
+    prove tournament.is_fold(each.item, each.sources, lists, add)
+    prove folded(each.sources, lists, add) is some(total) and total == each.item
+    fold_is_sum(each.sources, lists, add)
+    prove if folded(each.sources, lists, add) is some(total) {
+      total.value == sum_at(each.sources, lists)
+    }
+  }
+
+  tournament.combine(lists, by_key, add)
+}
+
+spec fn has_key(lists: [List<Entry>], source: Source, key: Int) -> Bool {
+  is_in(lists, source) and lists[source.list][source.position].key == key
+}
+
+proof fn listed_under_its_key(
+  combined: [Combined<Entry>],
+  lists: [List<Entry>],
+  at: Size,
+  source: Source,
+) {
+  require at < combined.size, is_grouped_by_key(combined, lists, by_key)
+  require times_listed(combined, source) == Int(is_in(lists, source))
+  claim combined[at].sources.count_of(source) == Int(has_key(lists, source, combined[at].item.key))
+
+  prove every each in combined {
+    if each.sources.count_of(source) > 0 { has_key(lists, source, each.item.key) }
+  }
+
+  if has_key(lists, source, combined[at].item.key) {
+    prove every other in 0..combined.size {
+      other == at or combined[other].sources.count_of(source) == 0
+    }
+
+    prove times_listed(combined[..at], source) == 0
+    prove times_listed(combined[at + 1..], source) == 0
+  }
+}
+
+spec fn sum_at(sources: [Source], lists: [List<Entry>]) -> Int {
+  sources.sum(source => if is_in(lists, source) {
+    lists[source.list][source.position].value
+  } else {
+    0
+  })
+}
+
+proof fn fold_is_sum<E>(
+  sources: [Source],
+  lists: [List<Entry>],
+  add: fn(edit Entry, Entry) fails E,
+) {
+  decreases sources.size
+  claim if folded(sources, lists, add) is some(total) { total.value == sum_at(sources, lists) }
+
+  if sources.size > 1 { fold_is_sum(sources[..sources.size - 1], lists, add) }
 }

@@ -135,6 +135,11 @@ pub fn combine<T: Copy, E>(
 
   claim if succeeds and is_valid_order(before) { is_grouped_by_key(result, lists, before) }
 
+  // Each item is its oldest entry with every later one added to it, once each and in order.
+  claim if succeeds {
+    every each in result { is_fold(each.item, each.sources, lists, add) }
+  }
+
   check_sorted(lists, before)
   var bracket = Bracket.new(lists, before), merged = List<Combined<T>>()
   while bracket.pop(before) is some(first) {
@@ -147,6 +152,8 @@ pub fn combine<T: Copy, E>(
     invariant if is_valid_order(before) {
       every each in merged { bracket.has_passed_key(each.item, before) }
     }
+
+    invariant every each in merged { is_fold(each.item, each.sources, lists, add) }
 
     oldest = item_at(lists, first)
     var item = copy oldest, sources: List<Source> = [first]
@@ -162,6 +169,8 @@ pub fn combine<T: Copy, E>(
       invariant if is_valid_order(before) {
         every each in sources { bracket.has_passed(each, before) }
       }
+
+      invariant is_fold(item, sources, lists, add)
 
       add(edit item, item_at(lists, source))
       sources.push(source)
@@ -247,4 +256,36 @@ pub spec fn is_group<T>(
       is_in(lists, source) and are_tied(item, lists[source.list][source.position], before)
     })
     and every at in 1..sources.size { is_older(sources[at - 1], sources[at]) }
+}
+
+// Whether the item is what `add` builds from the entries at these sources.
+pub spec fn is_fold<T: Copy, E>(
+  item: T,
+  sources: [Source],
+  lists: [List<T>],
+  add: fn(edit T, T) fails E,
+) -> Bool {
+  folded(sources, lists, add) is some(total) and identical(item, total)
+}
+
+// The first of these entries with each later one added in turn, or none if `add` fails.
+pub spec fn folded<T: Copy, E>(
+  sources: [Source],
+  lists: [List<T>],
+  add: fn(edit T, T) fails E,
+) -> T? {
+  decreases sources.size
+
+  last = try sources.last()
+  if not is_in(lists, last) { return none }
+  entry = lists[last.list][last.position]
+  if sources.size == 1 { return entry }
+  added(try folded(sources[..sources.size - 1], lists, add), entry, add)
+}
+
+// A claim can't call a function that edits its argument, so it calls `add` through this.
+fn added<T: Copy, E>(total: T, next: T, add: fn(edit T, T) fails E) -> T? {
+  var sum = copy total
+  add(edit sum, next) catch _ { return none }
+  sum
 }
