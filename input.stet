@@ -1,6 +1,8 @@
 // Checks the lists before they're merged.
 
-import ./source { Source, are_sorted, is_in_order, item_at }
+part proofs/input
+
+import ./source { Source, are_sorted, have_equal_keys, is_in, is_in_order, is_older, item_at }
 
 // The item at this position comes before the previous one in its list. Both numbers count from 0.
 pub data Unsorted { list: Size, position: Size }
@@ -13,6 +15,7 @@ Unsorted is Shown {
 pub fn check_sorted<T>(lists: [List<T>], before: fn(T, T) -> Bool) fails Unsorted {
   claim succeeds == are_sorted(lists, before)
   claim if fails Unsorted(fault) { is_first_fault(lists, fault, before) }
+  claim if succeeds and shows_a_difference(lists, before) { have_places(lists, before) }
 
   for list, items in lists {
     // With `<=`, no two keys would be equal, so a deletion marker would silently hide nothing.
@@ -36,8 +39,16 @@ fn check_comparable<T>(lists: [List<T>], before: fn(T, T) -> Bool) {
   (low, high) = find_ordered_pair(lists, before) else return
   lower = item_at(lists, low)
   higher = item_at(lists, high)
-  for items in lists {
-    for item in items {
+  for list, items in lists {
+    invariant every done in 0..list {
+      every item in lists[done] { before(lower, item) or before(item, higher) }
+    }
+
+    for position, item in items {
+      invariant every done in 0..position {
+        before(lower, items[done]) or before(items[done], higher)
+      }
+
       if not before(lower, item) and not before(item, higher) {
         panic("a key ties with two keys that differ, as a NaN does")
       }
@@ -49,20 +60,40 @@ fn check_comparable<T>(lists: [List<T>], before: fn(T, T) -> Bool) {
 // every pair would take too long, so each item meets the very first one and, since that may be the
 // NaN, the previous one.
 fn find_ordered_pair<T>(lists: [List<T>], before: fn(T, T) -> Bool) -> (Source, Source)? {
+  claim match result {
+    some((low, high)) => is_before(lists, low, high, before)
+    none => not shows_a_difference(lists, before)
+  }
+
   first = Source { list: try lists.find_where(items => not items.is_empty()), position: 0 }
   var previous = first
   for list, items in lists {
-    for position, item in items {
-      here = Source { list, position }
-      for other in [first, previous] {
-        if before(item_at(lists, other), item) { return (other, here) }
-        if before(item, item_at(lists, other)) { return (here, other) }
-      }
+    invariant has_searched(lists, Source { list, position: 0 }, first, previous, before)
 
+    for position in 0..items.size {
+      invariant has_searched(lists, Source { list, position }, first, previous, before)
+
+      here = Source { list, position }
+      pair =
+        put_in_order(lists, first, here, before) else put_in_order(lists, previous, here, before)
+      if pair is not none { return pair }
+      proof one_more_searched(lists, here, first, previous, before)
       previous = here
     }
   }
 
+  none
+}
+
+// Returns the two with the lower key first, or none if they tie.
+fn put_in_order<T>(
+  lists: [List<T>],
+  a: Source,
+  b: Source,
+  before: fn(T, T) -> Bool,
+) -> (Source, Source)? {
+  if before(item_at(lists, a), item_at(lists, b)) { return (a, b) }
+  if before(item_at(lists, b), item_at(lists, a)) { return (b, a) }
   none
 }
 
@@ -73,4 +104,50 @@ pub spec fn is_first_fault<T>(lists: [List<T>], fault: Unsorted, before: fn(T, T
     and before(lists[fault.list][fault.position], lists[fault.list][fault.position - 1])
     and is_in_order(lists[fault.list][..fault.position], before)
     and every list in 0..fault.list { is_in_order(lists[list], before) }
+}
+
+// Whether every item comes strictly before or after some other, as a NaN never does.
+pub spec fn have_places<T>(lists: [List<T>], before: fn(T, T) -> Bool) -> Bool {
+  every items in lists {
+    every item in items {
+      any other: Source {
+        is_in(lists, other)
+          and (before(lists[other.list][other.position], item)
+            or before(item, lists[other.list][other.position]))
+      }
+    }
+  }
+}
+
+// Whether, with the lists joined end to end, some key differs from the very first or the previous.
+pub spec fn shows_a_difference<T>(lists: [List<T>], before: fn(T, T) -> Bool) -> Bool {
+  any a: Source {
+    any b: Source {
+      is_tried_with(lists, a, b) and not have_equal_keys(lists, a, b, before)
+    }
+  }
+}
+
+// Whether the lists have both items, and `a` is the very first or the one just ahead of `b`.
+spec fn is_tried_with<T>(lists: [List<T>], a: Source, b: Source) -> Bool {
+  is_in(lists, b) and (is_very_first(lists, a) or is_just_ahead(lists, a, b))
+}
+
+spec fn is_very_first<T>(lists: [List<T>], source: Source) -> Bool {
+  is_in(lists, source)
+    and source.position == 0
+    and every list in 0..source.list { lists[list].size == 0 }
+}
+
+spec fn is_just_ahead<T>(lists: [List<T>], a: Source, b: Source) -> Bool {
+  is_in(lists, a)
+    and b.list <= lists.size
+    and if a.list == b.list {
+      a.position + 1 == b.position
+    } else {
+      a.list < b.list
+        and a.position + 1 == lists[a.list].size
+        and b.position == 0
+        and every list in a.list + 1..b.list { lists[list].size == 0 }
+    }
 }

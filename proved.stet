@@ -3,9 +3,10 @@
 // A generic function is proved for the types and functions that it's given, so these calls give
 // each merge a record that's compared by one of its fields.
 
-part proofs/misuse
+part proofs/floats, proofs/misuse
 
-import ./source { Source, have_equal_keys, is_in, is_newest, is_older }
+import ./input { shows_a_difference }
+import ./source { Source, have_equal_keys, is_in, is_newest, is_older, is_valid_order }
 import ./tournament {
   Combined, Merged, folded, has_true_sources, is_grouped_by_key, times_listed, times_in,
 }

@@ -6,7 +6,7 @@
 pub module
 
 import ./bracket { Bracket, peek_is_first }
-import ./input { check_sorted, is_first_fault }
+import ./input { check_sorted, have_places, is_first_fault, shows_a_difference }
 import ./source as origin {
   are_sorted, is_in, is_newest, is_older, is_valid_order, item_at, precedes,
 }
@@ -30,6 +30,9 @@ pub fn keep_all<T: Copy>(lists: [List<T>], before: fn(T, T) -> Bool) -> List<Mer
   // Exactly the unsorted inputs are refused, each with its first fault.
   claim (fails Unsorted) == not are_sorted(lists, before)
   claim if fails Unsorted(fault) { is_first_fault(lists, fault, before) }
+
+  // A key with no place in the order, such as a NaN, isn't merged if the others give it away.
+  claim if succeeds and shows_a_difference(lists, before) { have_places(lists, before) }
 
   // Each item says truly where it came from, none is lost, and none is repeated.
   claim if succeeds { has_true_sources(result, lists) }
@@ -72,6 +75,9 @@ pub fn keep_newest<T: Copy>(
   // Exactly the unsorted inputs are refused, each with its first fault.
   claim (fails Unsorted) == not are_sorted(lists, before)
   claim if fails Unsorted(fault) { is_first_fault(lists, fault, before) }
+
+  // A key with no place in the order, such as a NaN, isn't merged if the others give it away.
+  claim if succeeds and shows_a_difference(lists, before) { have_places(lists, before) }
 
   // An entry comes out, once, exactly if it's the newest for its key and isn't a marker.
   claim if succeeds and is_valid_order(before) {
@@ -127,6 +133,9 @@ pub fn combine<T: Copy, E>(
   // Exactly the unsorted inputs are refused, each with its first fault.
   claim (fails Unsorted) == not are_sorted(lists, before)
   claim if fails Unsorted(fault) { is_first_fault(lists, fault, before) }
+
+  // A key with no place in the order, such as a NaN, isn't merged if the others give it away.
+  claim if succeeds and shows_a_difference(lists, before) { have_places(lists, before) }
 
   // Every entry is listed once, among the sources of one item.
   claim if succeeds {

@@ -1,0 +1,64 @@
+// What happens to float keys, which may be NaN.
+
+part of proved
+
+pub data Reading { key: F64, is_deletion: Bool }
+
+fn plain_less(a: Reading, b: Reading) -> Bool { a.key < b.key }
+
+// With a plain `<`, no merge accepts a NaN if it can see two keys that differ.
+pub fn keep_all_floats(lists: [List<Reading>]) -> List<Merged<Reading>> {
+  claim if succeeds and shows_a_difference(lists, plain_less) { has_no_nan(lists) }
+
+  tournament.keep_all(lists, plain_less)
+}
+
+pub fn keep_newest_floats(lists: [List<Reading>]) -> List<Merged<Reading>> {
+  claim if succeeds and shows_a_difference(lists, plain_less) { has_no_nan(lists) }
+
+  tournament.keep_newest(lists, plain_less, reading => reading.is_deletion)
+}
+
+pub fn combine_floats(lists: [List<Reading>]) -> List<Combined<Reading>> {
+  claim if succeeds and shows_a_difference(lists, plain_less) { has_no_nan(lists) }
+
+  tournament.combine(lists, plain_less, (edit _, _) => {})
+}
+
+spec fn has_no_nan(lists: [List<Reading>]) -> Bool {
+  every readings in lists {
+    every reading in readings { not reading.key.is_nan() }
+  }
+}
+
+// The comparison that the README gives for keys that may be NaN.
+fn nan_last(a: Reading, b: Reading) -> Bool {
+  a.key < b.key or (b.key.is_nan() and not a.key.is_nan())
+}
+
+// It's a consistent order, so all of the merges' claims apply.
+claim is_valid_order(nan_last)
+
+// An entry is only lost to a newer one with the same number, or a NaN to a NaN.
+pub fn keep_newest_with_nan_last(lists: [List<Reading>]) -> List<Merged<Reading>> {
+  claim if succeeds {
+    every here: Source {
+      if is_in(lists, here) and times_in(result, here) == 0 {
+        lists[here.list][here.position].is_deletion or any newer: Source {
+          is_in(lists, newer)
+            and is_older(here, newer)
+            and is_same_key(
+              lists[here.list][here.position].key,
+              lists[newer.list][newer.position].key,
+            )
+        }
+      }
+    }
+  } by {
+    prove lists[here.list][here.position].is_deletion or not is_newest(lists, here, nan_last)
+  }
+
+  tournament.keep_newest(lists, nan_last, reading => reading.is_deletion)
+}
+
+spec fn is_same_key(a: F64, b: F64) -> Bool { a == b or (a.is_nan() and b.is_nan()) }
