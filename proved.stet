@@ -24,6 +24,7 @@ spec fn is_sorted_by_key(lists: [List<Entry>]) -> Bool {
 // When everything is kept, the result equals std's stable sort of the lists joined end to end.
 pub fn keep_all_is_a_stable_sort(lists: [List<Entry>]) -> Bool {
   claim terminates
+  claim never panics except [prelude.Slice.sum]  // The lists' sizes are added up.
   claim succeeds == is_sorted_by_key(lists)
   claim if succeeds { result }
 
@@ -83,6 +84,7 @@ spec fn is_joined_up_to(
 // These say what must never happen to a user's data, without the package's own definitions.
 pub fn keep_newest(lists: [List<Entry>]) -> List<Merged<Entry>> {
   claim terminates
+  claim never panics
   claim succeeds == is_sorted_by_key(lists)
 
   // An entry is only lost to one with the same key that's in a newer list, or later in its own. So
@@ -131,6 +133,7 @@ pub fn keep_newest(lists: [List<Entry>]) -> List<Merged<Entry>> {
 
 pub fn combine(lists: [List<Entry>]) -> List<Combined<Entry>> {
   claim terminates
+  claim never panics
   claim succeeds == is_sorted_by_key(lists)
 
   tournament.combine(lists, by_key, (edit total, next) => total.value +%= next.value)

@@ -48,6 +48,7 @@ pub fn keep_all<T: Copy>(lists: [List<T>], before: fn(T, T) -> Bool) -> List<Mer
   merged.reserve(lists.sum(list => list.size))
   while bracket.pop(before) is some(source) {
     decreases bracket.left_count()
+    invariant bracket.is_ready(before)
     invariant every other: Source {
       times_in(merged, other) == Int(is_in(lists, other) and not bracket.is_left(other))
     }

@@ -41,6 +41,7 @@ claim is_valid_order(nan_last)
 
 // An entry is only lost to a newer one with the same number, or a NaN to a NaN.
 pub fn keep_newest_with_nan_last(lists: [List<Reading>]) -> List<Merged<Reading>> {
+  claim never panics
   claim if succeeds {
     every here: Source {
       if is_in(lists, here) and times_in(result, here) == 0 {
@@ -62,3 +63,16 @@ pub fn keep_newest_with_nan_last(lists: [List<Reading>]) -> List<Merged<Reading>
 }
 
 spec fn is_same_key(a: F64, b: F64) -> Bool { a == b or (a.is_nan() and b.is_nan()) }
+
+pub type Number = F64 where not it.is_nan()
+
+fn is_less(a: Number, b: Number) -> Bool { a < b }
+
+// Where there's no NaN, a plain `<` is a consistent order too, and sets off no check.
+claim is_valid_order(is_less)
+
+pub fn keep_newest_numbers(lists: [List<Number>]) -> List<Merged<Number>> {
+  claim never panics
+
+  tournament.keep_newest(lists, is_less, _ => false)
+}
