@@ -1,4 +1,5 @@
 // An item costs one replay of the winner's path, and not a look at every list.
+import tasks
 import tournament { combine, keep_all, keep_newest }
 import ./model { Merge }
 
@@ -61,4 +62,14 @@ test "an item costs one comparison for each round of the bracket, and a few more
   }
 
   expect comparisons_in(merge, lists) <= input_checks + first_matches + items * rounds + tie_checks
+}
+
+// A look at every list needn't compare anything. Here it would be 400 million looks.
+test "the work that isn't comparing doesn't grow with the number of lists either" {
+  merge = each(Merge.all)
+  count = 20_000
+  keys = each(count, count / 2, 1)
+  lists = List.filled_by(count, list => List<Int>.filled(1, list % keys))
+  limits = tasks.Limits { cpu: :total(100ms) }
+  expect tasks.isolated(limits, () => comparisons_in(merge, lists)) succeeds
 }
