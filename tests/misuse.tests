@@ -2,7 +2,7 @@
 import runtime
 import sim
 import tasks
-import tournament { combine, keep_all, keep_newest }
+import tournament { Unsorted, combine, keep_all, keep_newest }
 import ./model { Merge }
 
 const not_strict = "the comparison puts an item before itself: use < or >, and not <= or >="
@@ -88,6 +88,13 @@ test "NaNs that were sorted to the start or the end of every list are caught" {
   )
 
   expect panic_of(() => run(:keep_all, lists, (a, b) => a < b)) == no_order
+}
+
+test "an unsorted list is reported, even if an earlier list has a NaN" {
+  expect run<F64>(each(Merge.all), [[1.0, 2.0, nan], [5.0, 4.0]], (a, b) => a < b) fails Unsorted {
+    list: 1,
+    position: 1,
+  }
 }
 
 test "infinities, and zeros of either sign, are keys like any other" {
