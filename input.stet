@@ -15,7 +15,7 @@ Unsorted is Shown {
 pub fn check_sorted<T>(lists: [List<T>], before: fn(T, T) -> Bool) fails Unsorted {
   claim succeeds == are_sorted(lists, before)
   claim if fails Unsorted(fault) { is_first_fault(lists, fault, before) }
-  claim if succeeds and shows_a_difference(lists, before) { have_places(lists, before) }
+  claim if succeeds { shows_no_misuse(lists, before) }
 
   for list, items in lists {
     // With `<=`, no two keys would be equal, so a deletion marker would silently hide nothing.
@@ -36,6 +36,8 @@ pub fn check_sorted<T>(lists: [List<T>], before: fn(T, T) -> Bool) fails Unsorte
 //
 // Any two keys that differ will show it, so every item is tried against the same two.
 fn check_comparable<T>(lists: [List<T>], before: fn(T, T) -> Bool) {
+  claim if shows_a_difference(lists, before) { have_places(lists, before) }
+
   (low, high) = find_ordered_pair(lists, before) else return
   lower = item_at(lists, low)
   higher = item_at(lists, high)
@@ -54,6 +56,9 @@ fn check_comparable<T>(lists: [List<T>], before: fn(T, T) -> Bool) {
       }
     }
   }
+
+  // These are the two that `have_places` asks for.
+  prove are_placed_by(lists, low, high, before)
 }
 
 // Looks for two items of which one comes before the other, and returns them in that order. Trying
@@ -106,15 +111,33 @@ pub spec fn is_first_fault<T>(lists: [List<T>], fault: Unsorted, before: fn(T, T
     and every list in 0..fault.list { is_in_order(lists[list], before) }
 }
 
-// Whether every item comes strictly before or after some other, as a NaN never does.
-pub spec fn have_places<T>(lists: [List<T>], before: fn(T, T) -> Bool) -> Bool {
-  every items in lists {
+// Whether the comparison puts no list's first item before itself, and if some keys are seen to
+// differ, gives every item a place.
+//
+// That's always so for `<` on Ints, which is why the prover calls the claims that say it "empty".
+// They do their work in proofs/misuse.stet and proofs/floats.stet.
+pub spec fn shows_no_misuse<T>(lists: [List<T>], before: fn(T, T) -> Bool) -> Bool {
+  (every items in lists { items.is_empty() or not before(items[0], items[0]) })
+    and if shows_a_difference(lists, before) { have_places(lists, before) }
+}
+
+// Whether there are two items such that every item comes after one or before the other, as a NaN
+// never does.
+spec fn have_places<T>(lists: [List<T>], before: fn(T, T) -> Bool) -> Bool {
+  any low: Source {
+    any high: Source { are_placed_by(lists, low, high, before) }
+  }
+}
+
+spec fn are_placed_by<T>(
+  lists: [List<T>],
+  low: Source,
+  high: Source,
+  before: fn(T, T) -> Bool,
+) -> Bool {
+  is_in(lists, low) and is_in(lists, high) and every items in lists {
     every item in items {
-      any other: Source {
-        is_in(lists, other)
-          and (before(lists[other.list][other.position], item)
-            or before(item, lists[other.list][other.position]))
-      }
+      before(lists[low.list][low.position], item) or before(item, lists[high.list][high.position])
     }
   }
 }

@@ -6,7 +6,7 @@
 pub module
 
 import ./bracket { Bracket, peek_is_first }
-import ./input { check_sorted, have_places, is_first_fault, shows_a_difference }
+import ./input { check_sorted, is_first_fault, shows_no_misuse }
 import ./source as origin {
   are_sorted, is_in, is_newest, is_older, is_valid_order, item_at, precedes,
 }
@@ -31,8 +31,8 @@ pub fn keep_all<T: Copy>(lists: [List<T>], before: fn(T, T) -> Bool) -> List<Mer
   claim (fails Unsorted) == not are_sorted(lists, before)
   claim if fails Unsorted(fault) { is_first_fault(lists, fault, before) }
 
-  // A key with no place in the order, such as a NaN, isn't merged if the others give it away.
-  claim if succeeds and shows_a_difference(lists, before) { have_places(lists, before) }
+  // Nothing is merged by `<=`, or with a NaN that the other keys give away.
+  claim if succeeds { shows_no_misuse(lists, before) }
 
   // Each item says truly where it came from, none is lost, and none is repeated.
   claim if succeeds { has_true_sources(result, lists) }
@@ -77,8 +77,8 @@ pub fn keep_newest<T: Copy>(
   claim (fails Unsorted) == not are_sorted(lists, before)
   claim if fails Unsorted(fault) { is_first_fault(lists, fault, before) }
 
-  // A key with no place in the order, such as a NaN, isn't merged if the others give it away.
-  claim if succeeds and shows_a_difference(lists, before) { have_places(lists, before) }
+  // Nothing is merged by `<=`, or with a NaN that the other keys give away.
+  claim if succeeds { shows_no_misuse(lists, before) }
 
   // An entry comes out, once, exactly if it's the newest for its key and isn't a marker.
   claim if succeeds and is_valid_order(before) {
@@ -135,8 +135,8 @@ pub fn combine<T: Copy, E>(
   claim (fails Unsorted) == not are_sorted(lists, before)
   claim if fails Unsorted(fault) { is_first_fault(lists, fault, before) }
 
-  // A key with no place in the order, such as a NaN, isn't merged if the others give it away.
-  claim if succeeds and shows_a_difference(lists, before) { have_places(lists, before) }
+  // Nothing is merged by `<=`, or with a NaN that the other keys give away.
+  claim if succeeds { shows_no_misuse(lists, before) }
 
   // Every entry is listed once, among the sources of one item.
   claim if succeeds {
