@@ -41,16 +41,8 @@ fn check_comparable<T>(lists: [List<T>], before: fn(T, T) -> Bool) {
   (low, high) = find_ordered_pair(lists, before) else return
   lower = item_at(lists, low)
   higher = item_at(lists, high)
-  for list, items in lists {
-    invariant every done in 0..list {
-      every item in lists[done] { before(lower, item) or before(item, higher) }
-    }
-
-    for position, item in items {
-      invariant every done in 0..position {
-        before(lower, items[done]) or before(items[done], higher)
-      }
-
+  for items in lists {
+    for item in items {
       if not before(lower, item) and not before(item, higher) {
         panic("a key ties with two keys that differ, as a NaN does")
       }

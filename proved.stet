@@ -165,7 +165,6 @@ pub fn totals(lists: [List<Entry>]) -> List<Combined<Entry>> {
       each.sources.count_of(source) == Int(has_key(lists, source, each.item.key))
     }
   } by {
-    prove times_listed(combined, source) == Int(is_in(lists, source))
     listed_under_its_key(combined, lists, at, source)
   }
 
@@ -178,12 +177,7 @@ fn add_up<E>(lists: [List<Entry>], add: fn(edit Entry, Entry) fails E) -> List<C
   claim if succeeds {
     every each in result { each.item.value == sum_at(each.sources, lists) }
   } by {
-    prove tournament.is_fold(each.item, each.sources, lists, add)
-    prove folded(each.sources, lists, add) is some(total) and total == each.item
     fold_is_sum(each.sources, lists, add)
-    prove if folded(each.sources, lists, add) is some(total) {
-      total.value == sum_at(each.sources, lists)
-    }
   }
 
   tournament.combine(lists, by_key, add)
@@ -205,15 +199,6 @@ proof fn listed_under_its_key(
 
   prove every each in combined {
     if each.sources.count_of(source) > 0 { has_key(lists, source, each.item.key) }
-  }
-
-  if has_key(lists, source, combined[at].item.key) {
-    prove every other in 0..combined.size {
-      other == at or combined[other].sources.count_of(source) == 0
-    }
-
-    prove times_listed(combined[..at], source) == 0
-    prove times_listed(combined[at + 1..], source) == 0
   }
 }
 

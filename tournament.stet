@@ -163,8 +163,6 @@ pub fn combine<T: Copy, E>(
       every each in merged { bracket.has_passed_key(each.item, before) }
     }
 
-    invariant every each in merged { is_fold(each.item, each.sources, lists, add) }
-
     oldest = item_at(lists, first)
     var item = copy oldest, sources: List<Source> = [first]
     while bracket.next_ties_with(oldest, before) and bracket.pop(before) is some(source) {

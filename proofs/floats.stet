@@ -55,8 +55,6 @@ pub fn keep_newest_with_nan_last(lists: [List<Reading>]) -> List<Merged<Reading>
         }
       }
     }
-  } by {
-    prove lists[here.list][here.position].is_deletion or not is_newest(lists, here, nan_last)
   }
 
   tournament.keep_newest(lists, nan_last, reading => reading.is_deletion)

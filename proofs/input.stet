@@ -45,18 +45,4 @@ proof fn one_more_searched<T>(
     here,
     before,
   )
-
-  prove every a: Source {
-    if is_very_first(lists, a) { a == first }
-  }
-
-  prove every a: Source {
-    if is_just_ahead(lists, a, here) { a == previous }
-  }
-
-  prove every b: Source {
-    if is_older(b, Source { list: here.list, position: here.position + 1 }) {
-      b == here or is_older(b, here)
-    }
-  }
 }
