@@ -63,14 +63,15 @@ pub fn keep_newest_with_nan_last(lists: [List<Reading>]) -> List<Merged<Reading>
 spec fn is_same_key(a: F64, b: F64) -> Bool { a == b or (a.is_nan() and b.is_nan()) }
 
 pub type Number = F64 where not it.is_nan()
+pub data Sample { key: Number, is_deletion: Bool }
 
-fn is_less(a: Number, b: Number) -> Bool { a < b }
+fn is_less(a: Sample, b: Sample) -> Bool { a.key < b.key }
 
 // Where there's no NaN, a plain `<` is a consistent order too, and sets off no check.
 claim is_valid_order(is_less)
 
-pub fn keep_newest_numbers(lists: [List<Number>]) -> List<Merged<Number>> {
+pub fn keep_newest_numbers(lists: [List<Sample>]) -> List<Merged<Sample>> {
   claim never panics
 
-  tournament.keep_newest(lists, is_less, _ => false)
+  tournament.keep_newest(lists, is_less, sample => sample.is_deletion)
 }

@@ -8,8 +8,8 @@ part of proved
 
 pub type Pairs = Set<(Int, Int)>
 
-// These three have each merge's own claims proved for any comparison. They add that no result comes
-// back if the comparison puts any list's first item before itself.
+// For these three, the merges' claims that don't ask for a valid order are proved for any
+// comparison. And no result comes back if the comparison puts any list's first item before itself.
 pub fn keep_all_by_table(lists: [List<Int>], is_before: Pairs) -> List<Merged<Int>> {
   claim if succeeds {
     every items in lists { items.is_empty() or not is_before.has((items[0], items[0])) }
