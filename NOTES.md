@@ -7,7 +7,7 @@
 - **What if the comparison isn't a consistent order, as `<` isn't with a NaN?** The spec takes it for granted. Here a NaN that's found is the caller's bug, and panics. But a merge knows keys only through the comparison, so it can't find every one. If all other keys are equal, `<` answers for a NaN just as it does for that key, and a NaN marker hides it. Finding that would take a key function in place of the spec's comparison.
 
 ## Rules that must always hold
-Rules 1 and 3 to 6 speak of order and of equal keys, and those are whatever the comparison says. So they need it to be a consistent order, as any sort does, and rule 8 is for one that isn't.
+Where rules 1 and 3 to 6 speak of order or of equal keys, those are whatever the comparison says, and it has to be a consistent order, as for any sort. Rule 8 is for a NaN, with which `<` isn't one.
 
 1. When everything is kept, I get exactly a stable sort of my lists joined end to end: nothing is lost or repeated, and equal keys stay in their order.
 2. Each item that comes out tells me truly which list and position it came from.

@@ -1,5 +1,5 @@
 # tournament
-A Stet package that merges any number of sorted lists into one, and says which list and position each item came from. The lists' front items compete in a knockout bracket, and only the winner's path is replayed, so with k lists an item costs about log2(k) comparisons.
+A Stet package that merges any number of sorted lists into one, and says which list and position each item came from. The lists' front items compete in a knockout bracket, and only the winner's path is replayed, so with k lists an item costs about log2(k) comparisons, and a few more to check the input.
 
 Add it to a project with `stet add PATH_TO_THIS_FOLDER local/tournament`.
 
@@ -39,14 +39,32 @@ That prints `b is from list 1, position 1`. demo/main.stet shows all three merge
 bench/main.stet merges 500 lists of 10,000 items. On one machine, each merge took about 0.45 s with numbers as keys, and 1.1 s with text. Joining the lists and sorting them took 0.23 s and 1.55 s, so for plain numbers a sort is quicker. Besides the result, a merge keeps three numbers for each list.
 
 ## What's proved
+The merges are generic, and a proof is checked for particular items and functions, which proved.stet and proofs/ supply. For your own, put a claim on the function that calls the merge.
+
+**For records that are compared by an Int key:**
 - Each merge refuses exactly the unsorted inputs, and names the first such list and its first offending position.
 - `keep_all` gives the same result as a stable sort of the lists joined end to end, sources included.
 - `keep_newest` gives each key's newest entry unless that's a marker, in order and with its true source, and nothing else. So a marker never hides an entry from a newer list, and a deleted key never comes back.
 - `combine` lists every entry once among its results' sources, grouped by key, with the groups in order and each group oldest first.
-- Each merge ends.
+- Each item from `combine` is its key's oldest entry with every later one added, once each and in order, so there's no result if `add` fails. With an `add` that sums, each total is the exact sum of that key's entries.
+- Whatever `add` does to a key, a result that comes back has its sources' keys, in order. That's because a changed key panics.
+- Each merge ends, and doesn't panic if `add` keeps the key and doesn't panic itself. One step is left out: that `keep_all` can add up the lists' sizes without overflow.
 
-The merges are generic, and the proofs are checked for particular uses. All of the above is proved for records that are compared by an Int key (proved.stet). The merges' own claims are also proved for the numbers and text that the demo and the benchmark use. They're about calls that don't panic.
+**For any comparison of Ints, however inconsistent,** if a result comes back:
+- Every source is true, `keep_all` and `combine` lose and repeat no entry, and `combine` builds its items as above. Nothing is promised about their order, or about which entries a marker hides.
+- The comparison put no list's first item before itself, as `<=` would.
 
-**Only tested:** the value that `combine` builds with `add`, that `add`'s failure reaches the caller, and the number of comparisons. The tests also compare each merge with a plain model, on generated lists and on a million entries.
+**For float keys:**
+- With a plain `<`, no merge returns a result for lists that hold a NaN, if some key differs from the very first key or from the previous one, with the lists joined end to end. Otherwise a NaN can get through (see NOTES.md).
+- With the comparison above that sorts NaN last, or with `<` and no NaN, `keep_newest` doesn't panic, and keeps exactly the newest entries that aren't markers. The other two merges' order isn't proved for floats.
 
-**Checked at run time,** with a panic: that `add` hasn't changed a key, that `before` doesn't put a list's first item before itself, as `<=` would, that no key ties with two keys that were found to differ, as a NaN would, and the bracket's own indexes. Nothing checks that `before` is a consistent order otherwise.
+The merges' own claims are also proved for the numbers and text that the demo and the benchmark use, for calls that don't panic. What `combine` builds isn't proved for an `add` that uses a port or edits anything but its total.
+
+**Only tested:**
+- The cost of each merge: its comparisons, on five shapes of input, and all its work on 20,000 lists.
+- That the failure which reaches the caller is `add`'s own, and that every list is checked before `add` is first called.
+- The tests also compare each merge with a plain model, on generated lists and on a million entries.
+
+**Checked at run time,** with a panic: that `add` hasn't changed a key, that `before` doesn't put a list's first item before itself, that no key ties with both of two keys that were found to differ, as a NaN would, and the bracket's own indexes.
+
+**Not checked:** that `before` is a consistent order in any other way, since that would take a look at every pair of items. A cycle, or a comparison with a tolerance, can pass. So can an `add` that turns a key into NaN.
