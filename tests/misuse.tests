@@ -97,6 +97,32 @@ test "an unsorted list is reported, even if an earlier list has a NaN" {
   }
 }
 
+// A key in two parts. A NaN here only ties with the other keys of its own sensor.
+data Sample { sensor: Int, time: F64, is_deletion: Bool = false }
+
+fn sample(sensor: Int, time: F64) -> Sample { Sample { sensor, time } }
+
+fn by_sensor_and_time(a: Sample, b: Sample) -> Bool {
+  a.sensor < b.sensor or (a.sensor == b.sensor and a.time < b.time)
+}
+
+test "a NaN in a key's second part is caught too" {
+  lists = each<List<List<Sample>>>(
+    // The marker would hide time 2.
+    [
+      [sample(0, 0.0), sample(1, 1.0), sample(1, 2.0)],
+      [Sample { sensor: 1, time: nan, is_deletion: true }],
+    ],
+    // All of sensor 1 would be combined into one item.
+    [[sample(0, 0.0), sample(1, nan)], [sample(1, 1.0), sample(1, 2.0), sample(1, 3.0)]],
+    // The list would pass for sorted.
+    [[sample(0, 0.0), sample(1, 3.0), sample(1, nan), sample(1, 1.0)]],
+  )
+
+  merge = each(Merge.all)
+  expect panic_of(() => run(merge, lists, by_sensor_and_time)) == no_order
+}
+
 test "infinities, and zeros of either sign, are keys like any other" {
   huge = F64.infinity()
   merged = keep_all<F64>([[0.0, huge, huge], [-huge, -0.0]], (a, b) => a < b)
