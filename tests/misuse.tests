@@ -123,6 +123,32 @@ test "a NaN in a key's second part is caught too" {
   expect panic_of(() => run(merge, lists, by_sensor_and_time)) == no_order
 }
 
+type Digit = Int where 0 <= it <= 2
+type Drawn = List<(Digit, Digit)>
+
+fn samples(keys: Drawn) -> List<Sample> {
+  keys.sorted().map(((sensor, time)) => sample(sensor, F64(time)))
+}
+
+test "one NaN is caught exactly if its sensor has two times that differ, wherever they are" (
+  merge: Merge,
+  sensor: Digit,
+  older: List<Drawn>,
+  ahead: Drawn,
+  behind: Drawn,
+  newer: List<Drawn>,
+) {
+  // What's behind the NaN needn't be in order with what's ahead of it.
+  with_nan = samples(ahead.filter(key => key.0 <= sensor))
+    + [sample(sensor, nan)]
+    + samples(behind.filter(key => key.0 >= sensor))
+
+  lists = older.map(samples) + [with_nan] + newer.map(samples)
+  keys = (older + [ahead, behind] + newer).flat_map(list => list.filter(key => key.0 == sensor))
+  expected: Text? = if Set.of(keys).size > 1 { no_order } else { none }
+  expect panic_of(() => run(merge, lists, by_sensor_and_time)) == expected
+}
+
 test "infinities, and zeros of either sign, are keys like any other" {
   huge = F64.infinity()
   merged = keep_all<F64>([[0.0, huge, huge], [-huge, -0.0]], (a, b) => a < b)
