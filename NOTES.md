@@ -16,12 +16,12 @@ Where rules 1 and 3 to 6 speak of order or of equal keys, those are whatever the
 5. When equal keys are combined, each key comes out once, and every entry is counted once, oldest first.
 6. An unsorted input is never merged. I'm told its list and first offending position, and sorted inputs are never refused.
 7. Each item costs one replay of the winner's path, and not a look at every list.
-8. If my float keys aren't all equal, a NaN among them is never merged. The one exception is that the very first key is NaN, and NaNs also separate every two keys that differ.
+8. A NaN is never merged if the other keys that it ties with aren't all equal, whether the float is my whole key or its last part. The one exception takes several NaNs: the first of those entries to come out is a NaN, and NaNs also separate every two that differ.
 
 ## Other rules
 - Lists and positions count from 0.
 - If several lists are unsorted, the lowest-numbered is reported. The offending position is that of the item which comes before the previous one.
 - A comparison that puts a list's first item before itself, as `<=` does, is the caller's bug, and panics.
 - A key that's found to tie with two keys that differ, as a NaN does, panics. If a list is also unsorted, that's reported instead.
-- Every list is checked before the caller's combining function is first called.
+- Every list is checked for order before the caller's combining function is first called. A panic for the comparison may come after some calls.
 - A combining function that changes its item's key is the caller's bug, and panics, since the result could be out of order.

@@ -28,7 +28,7 @@ That prints `b is from list 1, position 1`. demo/main.stet shows all three merge
 | `keep_newest(lists, before, is_deletion)` | settled in favor of the newest entry. If that's a marker, the key is left out | `item`, `source` |
 
 - `before(a, b)` says whether a's key comes strictly before b's, as for `sort_with`. Use `<` or `>`, and not `<=` or `>=`. Keys are equal if neither is before the other.
-- **If a float key may be NaN,** give it a place in the order, as `a < b or (b.is_nan() and not a.is_nan())` does. With a plain `<` it ties with every key, and the merge panics if it can see that. It can't always: if all other keys are equal, the NaN passes for one of them.
+- **If a float key may be NaN,** give it a place in the order, as `a < b or (b.is_nan() and not a.is_nan())` does. That goes for a float in a tuple too. With a plain `<`, a NaN ties with every number, and the merge panics if it can see that. It can't always: if the keys that it ties with are all equal, it passes for one of them.
 - A later list is newer, and so is a later position in one list. Lists and positions count from 0.
 - If a list isn't sorted, the call fails with `Unsorted { list, position }`, for the first such list and its first item that comes before the previous one.
 - If `add` fails, `combine` fails with the same failure.
@@ -36,7 +36,7 @@ That prints `b is from list 1, position 1`. demo/main.stet shows all three merge
 - The lists are only read, and the result holds copies of their items.
 
 ## Speed
-bench/main.stet merges 500 lists of 10,000 items. On one machine, each merge took about 0.45 s with numbers as keys, and 1.1 s with text. Joining the lists and sorting them took 0.23 s and 1.55 s, so for plain numbers a sort is quicker. Besides the result, a merge keeps three numbers for each list.
+bench/main.stet merges 500 lists of 10,000 items. On one machine, each merge took about 0.45 s with numbers as keys, and 1.1 s with text. Joining the lists and sorting them took 0.23 s and 1.55 s, so for plain numbers a sort is quicker. Besides the result, a merge keeps three numbers for each list, and one for each entry that has the current key.
 
 ## What's proved
 The merges are generic, and a proof is checked for particular items and functions, which proved.stet and proofs/ supply. For your own, put a claim on the function that calls the merge.

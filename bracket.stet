@@ -7,6 +7,7 @@
 part proofs/bracket
 
 import ./source { Source, can_merge, is_in, is_in_order, is_valid_order, item_at, precedes }
+import ./ties { Ties, key_has_no_place }
 
 // Hundreds of lists are more than a processor reads ahead in by itself.
 const prefetch_distance = 8
@@ -17,14 +18,24 @@ pub type Bracket<T> {
   fronts: List<Size>,
   // The list that won at each node. Node 0 isn't used.
   winners: List<Size>,
+  // Sees every item that's popped.
+  ties: Ties<T>,
 }
 
-// Whether the results that the bracket holds are those that this comparison gives.
+// Whether the results that the bracket holds are those that this comparison gives, and if that's a
+// consistent order, `ties` will admit every item that's left.
 //
 // The claims here have this as a condition. As a `proved require` or a claim on the type, every
 // program that imports the package would have to prove it again for its own comparison.
 pub spec fn Bracket.is_ready(self, before: fn(T, T) -> Bool) -> Bool {
   is_all_played(@lists, @fronts, @winners, before)
+    and if can_merge(@lists, before) {
+      @ties.is_consistent(before) and every other: Source {
+        if @is_left(other) {
+          @ties.can_precede(@lists[other.list][other.position], before)
+        }
+      }
+    }
 }
 
 // Whether the lists have an item here that hasn't been popped yet.
@@ -63,7 +74,7 @@ pub fn Bracket.new(lists: [List<T>], before: fn(T, T) -> Bool) -> Bracket<T> {
     winners[node] = play(lists, fronts, winners[2 * node], winners[2 * node + 1], before)
   }
 
-  Bracket { lists, fronts, winners }
+  Bracket { lists, fronts, winners, ties: Ties.new() }
 }
 
 // Returns where the next item is, or none if every list has run out.
@@ -73,7 +84,7 @@ pub fn Bracket.peek(self) -> Source? {
   if @fronts[list] < @lists[list].size { Source { list, position: @fronts[list] } } else { none }
 }
 
-// Returns what `peek` would, and moves past that item.
+// Returns what `peek` would, and moves past that item. Panics if `ties` refuses it.
 pub fn Bracket.pop(edit self, before: fn(T, T) -> Bool) -> Source? {
   spec was_ready = (old self).is_ready(before)
 
@@ -102,6 +113,10 @@ pub fn Bracket.pop(edit self, before: fn(T, T) -> Bool) -> Source? {
 
   proof if was_ready { peek_is_first(self, before) }
   source = try @peek()
+  is_admitted = @ties.admit(item_at(@lists, source), before)
+  prove if was_ready and can_merge(@lists, before) { is_admitted }
+  if not is_admitted { key_has_no_place() }
+
   @fronts[source.list] += 1
   @lists[source.list].prefetch(source.position + prefetch_distance)
   proof if was_ready {

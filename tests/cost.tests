@@ -44,6 +44,17 @@ fn nan_checks(shape: Shape, count: Size) -> Int {
   }
 }
 
+// As it comes out, an item meets the previous one. If its key is shared, it also meets the first
+// with that key, both ways, and the keys on either side.
+fn neighbor_checks(shape: Shape, count: Size) -> Int {
+  items = count * list_size
+  match shape {
+    :copies => 5 * items
+    :all_equal => 3 * items
+    else => items
+  }
+}
+
 test "an item costs one comparison for each round of the bracket, and a few more" {
   merge = each(Merge.all)
   shape = each(Shape.all)
@@ -53,7 +64,7 @@ test "an item costs one comparison for each round of the bracket, and a few more
   })
 
   items = count * list_size
-  input_checks = items + nan_checks(shape, count)
+  input_checks = items + nan_checks(shape, count) + neighbor_checks(shape, count)
   first_matches = count - 1
   tie_checks = match merge {
     :keep_all => 0
