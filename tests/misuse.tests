@@ -6,6 +6,7 @@ import tournament { Unsorted, combine, keep_all, keep_newest }
 import ./model { Merge }
 
 const not_strict = "the comparison puts an item before itself: use < or >, and not <= or >="
+const both_ways = "the comparison puts two keys each before the other"
 const no_order = "a key ties with two keys that differ, as a NaN does"
 const key_changed = "the function that combines equal keys changed the key"
 
@@ -147,6 +148,22 @@ test "one NaN is caught exactly if its sensor has two times that differ, whereve
   keys = (older + [ahead, behind] + newer).flat_map(list => list.filter(key => key.0 == sensor))
   expected: Text? = if Set.of(keys).size > 1 { no_order } else { none }
   expect panic_of(() => run(merge, lists, by_sensor_and_time)) == expected
+}
+
+test "a comparison that's only like <= for the last keys is caught" {
+  lists: List<List<Reading>> = [
+    [Reading { key: 1.0 }, Reading { key: nan }],
+    [Reading { key: 2.0 }, nan_marker],
+  ]
+
+  // This is the README's comparison, without its last condition.
+  expect panic_of(() => _ = live_keys(lists, (a, b) => a < b or b.is_nan())) == both_ways
+}
+
+test "so is one that doesn't ask whether a key's first parts are equal" {
+  merge = each(Merge.all)
+  lists: List<List<(Int, Int)>> = [[(1, 2)], [(2, 1)]]
+  expect panic_of(() => run(merge, lists, (a, b) => a.0 < b.0 or a.1 < b.1)) == both_ways
 }
 
 test "infinities, and zeros of either sign, are keys like any other" {
