@@ -1,0 +1,46 @@
+// What a merge that returns has to give, however inconsistent the comparison is.
+import sim
+import tasks
+import tournament { Merged, keep_all, keep_newest }
+
+type Key = Int where 0 <= it <= 2
+
+// Whether each key is before each. Every comparison of three keys is one of these.
+type Table = [[Bool; 3]; 3]
+
+// Drops the items that would have a list refused, or that show a comparison like `<=` at once.
+fn acceptable(drawn: [List<Key>], table: Table) -> List<List<Key>> {
+  drawn.map(keys => {
+    var kept = List<Key>()
+    for key in keys {
+      if not table[key][kept.last() else key] { kept.push(key) }
+    }
+
+    kept
+  })
+}
+
+fn unless_it_panics<E: Copy>(
+  merge: concurrent fn() -> List<Merged<Key>> fails E,
+) -> List<Merged<Key>>? {
+  sim.allow_panics(1)
+  tasks.isolated(merge) catch tasks.StopReport(_) { return none }
+}
+
+test "what comes out is sorted, by the test that the lists had to pass" (
+  drawn: List<List<Key>>,
+  table: Table,
+) {
+  lists = acceptable(drawn, table)
+  merged = unless_it_panics(() => keep_all(lists, (a, b) => table[a][b])) else return
+  for at in 1..merged.size { expect not table[merged[at].item][merged[at - 1].item] }
+}
+
+test "a key's older entry never comes out just ahead of its newer one" (
+  drawn: List<List<Key>>,
+  table: Table,
+) {
+  lists = acceptable(drawn, table)
+  merged = unless_it_panics(() => keep_newest(lists, (a, b) => table[a][b], _ => false)) else return
+  for at in 1..merged.size { expect merged[at].item != merged[at - 1].item }
+}
