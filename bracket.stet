@@ -7,7 +7,7 @@
 part proofs/bracket
 
 import ./source { Source, can_merge, is_in, is_in_order, is_valid_order, item_at, precedes }
-import ./ties { Ties, key_has_no_place }
+import ./ties { Ties, report }
 
 // Hundreds of lists are more than a processor reads ahead in by itself.
 const prefetch_distance = 8
@@ -113,9 +113,9 @@ pub fn Bracket.pop(edit self, before: fn(T, T) -> Bool) -> Source? {
 
   proof if was_ready { peek_is_first(self, before) }
   source = try @peek()
-  is_admitted = @ties.admit(item_at(@lists, source), before)
-  prove if was_ready and can_merge(@lists, before) { is_admitted }
-  if not is_admitted { key_has_no_place() }
+  misuse = @ties.admit(item_at(@lists, source), before)
+  prove if was_ready and can_merge(@lists, before) { misuse is none }
+  if misuse is some(found) { report(found) }
 
   @fronts[source.list] += 1
   @lists[source.list].prefetch(source.position + prefetch_distance)

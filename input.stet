@@ -3,7 +3,7 @@
 part proofs/input
 
 import ./source { Source, are_sorted, have_equal_keys, is_in, is_in_order, is_older, item_at }
-import ./ties { key_has_no_place }
+import ./ties { report }
 
 // The item at this position comes before the previous one in its list. Both numbers count from 0.
 pub data Unsorted { list: Size, position: Size }
@@ -44,7 +44,7 @@ fn check_comparable<T>(lists: [List<T>], before: fn(T, T) -> Bool) {
   higher = item_at(lists, high)
   for items in lists {
     for item in items {
-      if not before(lower, item) and not before(item, higher) { key_has_no_place() }
+      if not before(lower, item) and not before(item, higher) { report(:no_place) }
     }
   }
 

@@ -44,14 +44,14 @@ fn nan_checks(shape: Shape, count: Size) -> Int {
   }
 }
 
-// As it comes out, an item meets the previous one. If its key is shared, it also meets the first
-// with that key, both ways, and the keys on either side.
+// As it comes out, an item with a new key meets the previous one, both ways. One with the same key
+// meets it once, the first with that key both ways, and the keys on either side.
 fn neighbor_checks(shape: Shape, count: Size) -> Int {
   items = count * list_size
   match shape {
     :copies => 5 * items
     :all_equal => 3 * items
-    else => items
+    else => 2 * items
   }
 }
 
