@@ -200,3 +200,10 @@ test "it's caught for any key, however many entries that has, and at whichever o
     )
   }) == key_changed
 }
+
+test "a function that turns a key into NaN is caught, if there's another key" {
+  key = each(1.0, 2.0, 3.0)
+  expect panic_of(() => {
+    _ = combine<F64>([[1.0, 2.0, 3.0], [key]], (a, b) => a < b, (edit total, _) => total = nan)
+  }) == key_changed
+}
