@@ -145,6 +145,11 @@ pub fn combine<T: Copy, E>(
 
   claim if succeeds and is_valid_order(before) { is_grouped_by_key(result, lists, before) }
 
+  // Whatever the two functions do, each item that comes back is strictly after the previous one.
+  claim if succeeds {
+    every at in 1..result.size { before(result[at - 1].item, result[at].item) }
+  }
+
   // Each item is its oldest entry with every later one added to it, once each and in order.
   claim if succeeds {
     every each in result { is_fold(each.item, each.sources, lists, add) }

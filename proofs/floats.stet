@@ -25,6 +25,18 @@ pub fn combine_floats(lists: [List<Reading>]) -> List<Combined<Reading>> {
   tournament.combine(lists, plain_less, (edit _, _) => {})
 }
 
+// Whatever `add` makes of a key, even NaN, the keys that come back strictly rise.
+pub fn combine_floats_with_any_add(
+  lists: [List<Reading>],
+  new_key: F64,
+) -> List<Combined<Reading>> {
+  claim if succeeds {
+    every at in 1..result.size { result[at - 1].item.key < result[at].item.key }
+  }
+
+  tournament.combine(lists, plain_less, (edit total, _) => total.key = new_key)
+}
+
 spec fn has_no_nan(lists: [List<Reading>]) -> Bool {
   every readings in lists {
     every reading in readings { not reading.key.is_nan() }
