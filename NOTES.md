@@ -24,4 +24,4 @@ Where rules 1 and 3 to 6 speak of order or of equal keys, those are whatever the
 - A comparison that puts a list's first item before itself, as `<=` does, is the caller's bug, and panics. So does one that puts two neighbors in the merge each before the other.
 - A key that's found to tie with two keys that differ, as a NaN does, panics. If a list is also unsorted, that's reported instead.
 - Every list is checked for order before the caller's combining function is first called. A panic for the comparison may come after some calls.
-- A combining function that changes its item's key is the caller's bug, and panics, since the result could be out of order.
+- A combining function that changes its item's key is the caller's bug, and panics, since the result could be out of order. A key that became NaN is only caught if a neighboring result then ties with it.

@@ -189,7 +189,9 @@ pub fn combine<T: Copy, E>(
       sources.push(source)
     }
 
-    if sources.size > 1 and (before(item, oldest) or before(oldest, item)) {
+    // A key that became NaN still ties with the old one, but has no place beside its neighbors.
+    has_moved = sources.size > 1 and (before(item, oldest) or before(oldest, item))
+    if has_moved or (merged.last() is some(previous) and not before(previous.item, item)) {
       panic("the function that combines equal keys changed the key")
     }
 

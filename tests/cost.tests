@@ -69,7 +69,8 @@ test "an item costs one comparison for each round of the bracket, and a few more
   tie_checks = match merge {
     :keep_all => 0
     :keep_newest => items
-    :combine => 2 * items  // A key with several entries takes two more, to see that it's unchanged.
+    // To see that a key is unchanged takes one more, and another two if it has several entries.
+    :combine => 3 * items
   }
 
   expect comparisons_in(merge, lists) <= input_checks + first_matches + items * rounds + tie_checks
