@@ -2,6 +2,7 @@
 import sim
 import tasks
 import tournament { Merged, keep_all, keep_newest }
+import ./model { at }
 
 type Key = Int where 0 <= it <= 2
 
@@ -33,7 +34,7 @@ test "what comes out is sorted, by the test that the lists had to pass" (
 ) {
   lists = acceptable(drawn, table)
   merged = unless_it_panics(() => keep_all(lists, (a, b) => table[a][b])) else return
-  for at in 1..merged.size { expect not table[merged[at].item][merged[at - 1].item] }
+  for i in 1..merged.size { expect not table[merged[i].item][merged[i - 1].item] }
 }
 
 test "a key's older entry never comes out just ahead of its newer one" (
@@ -42,5 +43,23 @@ test "a key's older entry never comes out just ahead of its newer one" (
 ) {
   lists = acceptable(drawn, table)
   merged = unless_it_panics(() => keep_newest(lists, (a, b) => table[a][b], _ => false)) else return
-  for at in 1..merged.size { expect merged[at].item != merged[at - 1].item }
+  for i in 1..merged.size { expect merged[i].item != merged[i - 1].item }
+}
+
+test "an entry is only lost to a newer one, so a marker never hides what's newer than it" (
+  drawn: List<List<Key>>,
+  table: Table,
+  marker: Key,
+) {
+  lists = acceptable(drawn, table)
+  merged = unless_it_panics(() => keep_newest(lists, (a, b) => table[a][b], key => key == marker))
+    else return
+  for list, keys in lists {
+    for position, key in keys {
+      newer = keys[position + 1..] + lists[list + 1..].flat_map(later => later)
+      expect key == marker
+        or merged.any(each => each.source == at(list, position))
+        or newer.any(other => not table[key][other] and not table[other][key])
+    }
+  }
 }
