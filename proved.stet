@@ -141,6 +141,20 @@ pub fn combine(lists: [List<Entry>]) -> List<Combined<Entry>> {
 
 pub data Overflow {}
 
+// The same goes for any `add` that keeps the key, whatever value it builds and whenever it fails.
+pub fn combine_keeping_keys(
+  lists: [List<Entry>],
+  sums: Map<(Entry, Entry), Entry>,
+) -> List<Combined<Entry>> {
+  claim terminates
+  claim never panics
+
+  tournament.combine(lists, by_key, (edit total, next) => {
+    sum = sums.get((total, next)) else fail Overflow {}
+    total = Entry { ..sum, key: total.key }
+  })
+}
+
 fn add_value(edit total: Entry, next: Entry) fails Overflow {
   total.value = total.value.checked_add(next.value) else fail Overflow {}
 }

@@ -72,6 +72,32 @@ pub fn keep_newest_with_nan_last(lists: [List<Reading>]) -> List<Merged<Reading>
   tournament.keep_newest(lists, nan_last, reading => reading.is_deletion)
 }
 
+// The numbers come out in order, and then the NaNs.
+pub fn keep_all_with_nan_last(lists: [List<Reading>]) -> List<Merged<Reading>> {
+  claim never panics except [prelude.Slice.sum]  // The lists' sizes are added up.
+  claim if succeeds {
+    every at in 1..result.size {
+      result[at].item.key.is_nan() or result[at - 1].item.key <= result[at].item.key
+    }
+  }
+
+  tournament.keep_all(lists, nan_last)
+}
+
+// A number is only combined with the same number, and a NaN with a NaN.
+pub fn combine_with_nan_last(lists: [List<Reading>]) -> List<Combined<Reading>> {
+  claim never panics
+  claim if succeeds {
+    every each in result {
+      every source in each.sources {
+        is_in(lists, source) and is_same_key(lists[source.list][source.position].key, each.item.key)
+      }
+    }
+  }
+
+  tournament.combine(lists, nan_last, (edit _, _) => {})
+}
+
 spec fn is_same_key(a: F64, b: F64) -> Bool { a == b or (a.is_nan() and b.is_nan()) }
 
 pub type Number = F64 where not it.is_nan()
