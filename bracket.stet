@@ -69,6 +69,7 @@ pub fn Bracket.new(lists: [List<T>], before: fn(T, T) -> Bool) -> Bracket<T> {
   var winners = List<Size>.filled(2 * lists.size, 0)
   for list in 0..lists.size { winners[lists.size + list] = list }
   for node in reverse 1..lists.size {
+    // The last matches are played first, so each one finds the two below it settled.
     invariant every done in node..lists.size { is_played(lists, fronts, winners, done, before) }
 
     winners[node] = play(lists, fronts, winners[2 * node], winners[2 * node + 1], before)

@@ -210,10 +210,6 @@ proof fn listed_under_its_key(
   require at < combined.size, is_grouped_by_key(combined, lists, by_key)
   require times_listed(combined, source) == Int(is_in(lists, source))
   claim combined[at].sources.count_of(source) == Int(has_key(lists, source, combined[at].item.key))
-
-  prove every each in combined {
-    if each.sources.count_of(source) > 0 { has_key(lists, source, each.item.key) }
-  }
 }
 
 spec fn sum_at(sources: [Source], lists: [List<Entry>]) -> Int {
