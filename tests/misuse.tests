@@ -150,6 +150,14 @@ test "one NaN is caught exactly if its sensor has two times that differ, whereve
   expect panic_of(() => run(merge, lists, by_sensor_and_time)) == expected
 }
 
+// Drawn lists mostly give a NaN away several times over. Here there's just one sign of it.
+test "it's caught if all of one time are ahead of it, and all of another behind" {
+  (ahead, behind) = each((1.0, 2.0), (2.0, 1.0))
+  times = List.filled(each(1..=3), ahead) + [nan] + List.filled(each(1..=3), behind)
+  lists: List<List<Sample>> = [[sample(0, 0.0)] + times.map(time => sample(1, time))]
+  expect panic_of(() => run(:keep_all, lists, by_sensor_and_time)) == no_order
+}
+
 test "a comparison that's only like <= for the last keys is caught" {
   lists: List<List<Reading>> = [
     [Reading { key: 1.0 }, Reading { key: nan }],
