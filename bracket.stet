@@ -22,20 +22,12 @@ pub type Bracket<T> {
   ties: Ties<T>,
 }
 
-// Whether the results that the bracket holds are those that this comparison gives, and if that's a
-// consistent order, `ties` will admit every item that's left.
+// Whether the results that the bracket holds are those that this comparison gives.
 //
 // The claims here have this as a condition. As a `proved require` or a claim on the type, every
 // program that imports the package would have to prove it again for its own comparison.
 pub spec fn Bracket.is_ready(self, before: fn(T, T) -> Bool) -> Bool {
   is_all_played(@lists, @fronts, @winners, before)
-    and if can_merge(@lists, before) {
-      @ties.is_consistent(before) and every other: Source {
-        if @is_left(other) {
-          @ties.can_precede(@lists[other.list][other.position], before)
-        }
-      }
-    }
 }
 
 // Whether the lists have an item here that hasn't been popped yet.
@@ -114,10 +106,7 @@ pub fn Bracket.pop(edit self, before: fn(T, T) -> Bool) -> Source? {
 
   proof if was_ready { peek_is_first(self, before) }
   source = try @peek()
-  misuse = @ties.admit(item_at(@lists, source), before)
-  prove if was_ready and can_merge(@lists, before) { misuse is none }
-  if misuse is some(found) { report(found) }
-
+  if @ties.admit(item_at(@lists, source), before) is some(misuse) { report(misuse) }
   @fronts[source.list] += 1
   @lists[source.list].prefetch(source.position + prefetch_distance)
   proof if was_ready {

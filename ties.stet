@@ -25,28 +25,30 @@ pub type Ties<T> {
 
 pub fn Ties.new() -> Ties<T> { Ties { run: [], lower: none } }
 
-// Takes the merge's next item. Every item of a run has to tie with the run's first, and come
+// Takes the merge's next item. Every item of a run should tie with the run's first, and come
 // strictly between the items on either side of the run.
+//
+// Where one doesn't, the keys that show it are compared again, so that the claim needs no fact
+// about the bracket. With one, an importer couldn't prove that a merge of text doesn't panic.
 pub fn Ties.admit(edit self, take item: read T, before: fn(T, T) -> Bool) -> Misuse? {
-  spec is_due = (old self).is_consistent(before) and (old self).can_precede(old item, before)
-
   // A consistent order is never refused.
-  claim if is_due and is_valid_order(before) {
-    result is none
-      and @is_consistent(before)
-      and @run.size > 0
-      and identical(@run[@run.size - 1], old item)
-  }
+  claim if is_valid_order(before) { result is none }
 
   if @run.last() is some(previous) {
+    first = @run[0]
     if before(previous, item) {
       if before(item, previous) { return :both_ways }
-      if not @run[..@run.size - 1].all(tied => before(tied, item)) { return :no_place }
+      for tied in @run[..@run.size - 1] {
+        if not before(tied, item) and bridges(tied, previous, item, before) { return :no_place }
+      }
+
       @lower = previous
       @run.clear()
     } else {
-      if @run.size > 1 and (before(@run[0], item) or before(item, @run[0])) { return :no_place }
-      if @lower is some(lower) and not before(lower, item) { return :no_place }
+      if @run.size > 1 and bridges(previous, first, item, before) { return :no_place }
+      if @lower is some(lower) and not before(lower, item) and bridges(item, lower, first, before) {
+        return :no_place
+      }
     }
   }
 
@@ -54,16 +56,9 @@ pub fn Ties.admit(edit self, take item: read T, before: fn(T, T) -> Bool) -> Mis
   none
 }
 
-// Whether the whole run has the latest item's key, and `lower` has an earlier one.
-pub spec fn Ties.is_consistent(self, before: fn(T, T) -> Bool) -> Bool {
-  match @run.last() {
-    some(latest) => (every tied in @run { not before(tied, latest) and not before(latest, tied) })
-      and if @lower is some(lower) { before(lower, latest) }
-    none => @lower is none
-  }
+// Whether the item ties with two keys that differ.
+fn bridges<T>(item: T, a: T, b: T, before: fn(T, T) -> Bool) -> Bool {
+  not is_tie(a, b, before) and is_tie(item, a, before) and is_tie(item, b, before)
 }
 
-// Whether this item would be in order after the latest.
-pub spec fn Ties.can_precede(self, item: T, before: fn(T, T) -> Bool) -> Bool {
-  @run.size == 0 or not before(item, @run[@run.size - 1])
-}
+fn is_tie<T>(a: T, b: T, before: fn(T, T) -> Bool) -> Bool { not before(a, b) and not before(b, a) }

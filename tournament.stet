@@ -189,10 +189,12 @@ pub fn combine<T: Copy, E>(
       sources.push(source)
     }
 
+    if sources.size > 1 and (before(item, oldest) or before(oldest, item)) { key_was_changed() }
+
     // A key that became NaN still ties with the old one, but has no place beside its neighbors.
-    has_moved = sources.size > 1 and (before(item, oldest) or before(oldest, item))
-    if has_moved or (merged.last() is some(previous) and not before(previous.item, item)) {
-      panic("the function that combines equal keys changed the key")
+    if merged.last() is some(previous) and not before(previous.item, item) {
+      prove not is_valid_order(before)
+      key_was_changed()
     }
 
     prove if is_valid_order(before) { bracket.has_passed_key(oldest, before) } by {
@@ -203,6 +205,10 @@ pub fn combine<T: Copy, E>(
   }
 
   merged
+}
+
+fn key_was_changed() -> never {
+  panic("the function that combines equal keys changed the key")
 }
 
 // The claims above are written in these terms, and in those of source.stet.
