@@ -192,10 +192,7 @@ pub fn combine<T: Copy, E>(
     if sources.size > 1 and (before(item, oldest) or before(oldest, item)) { key_was_changed() }
 
     // A key that became NaN still ties with the old one, but has no place beside its neighbors.
-    if merged.last() is some(previous) and not before(previous.item, item) {
-      prove not is_valid_order(before)
-      key_was_changed()
-    }
+    if merged.last() is some(previous) and not before(previous.item, item) { key_was_changed() }
 
     prove if is_valid_order(before) { bracket.has_passed_key(oldest, before) } by {
       peek_is_first(bracket, before)
