@@ -4,7 +4,9 @@
 - **Which list is the newest?** The spec doesn't say. Here it's the last one, so that age follows the order of "the lists joined end to end".
 - **May one list hold a key twice?** Here it may, and the later position counts as newer. So a marker hides the equal entries before it in its own list, and not those after it.
 - **Does a winning deletion marker come out?** Here it doesn't. A caller who merges only some of the files, and needs the markers to go on hiding older ones, says that nothing is a marker.
-- **What if the comparison isn't a consistent order, as `<` isn't with a NaN?** The spec takes it for granted. Here a NaN that's found is the caller's bug, and panics. But a merge knows keys only through the comparison, so it can't find every one. If all other keys are equal, `<` answers for a NaN just as it does for that key, and a NaN marker hides it. Finding that would take a key function in place of the spec's comparison.
+- **What if the comparison isn't a consistent order, as `<` isn't with a NaN?** The spec takes it for granted. Here a NaN that's found is the caller's bug, and panics. But a merge knows keys only through the comparison, so it can't find every one. If all other keys are equal, `<` answers for a NaN just as it does for that key, and a NaN marker hides it. Finding that would take a key function in place of the spec's comparison. So would finding rule 8's exception, short of comparing every pair: in `[[NaN, 1], [NaN marker, 2]]`, the 1 is lost.
+- **Is catching a bad comparison worth its cost?** Here each item is checked against its neighbors as it comes out, which adds about a tenth to a merge's time, even with keys that can't go wrong. Without ties.stet, a NaN in a key such as (sensor, time) would lose entries without a word.
+- **Should `add`'s failure be told apart from the merge's?** Here it's passed on as it is, so an `Unsorted` from a merge inside `add` looks like one about the outer lists. Wrapping it would change every caller that catches it.
 
 ## Rules that must always hold
 Where rules 1 and 3 to 6 speak of order or of equal keys, those are whatever the comparison says, and it has to be a consistent order, as for any sort. Rule 8 is for a NaN, with which `<` isn't one.

@@ -1,5 +1,5 @@
 # tournament
-A Stet package that merges any number of sorted lists into one, and says which list and position each item came from. The lists' front items compete in a knockout bracket, and only the winner's path is replayed, so with k lists an item costs about log2(k) comparisons, and a few more to check the input.
+A Stet package that merges any number of sorted lists into one, and says which list and position each item came from. The lists' front items compete in a knockout bracket, and only the winner's path is replayed, so with k lists an item costs about log2(k) comparisons, and a few more to check the input and the comparison.
 
 Add it to a project with `stet add PATH_TO_THIS_FOLDER local/tournament`.
 
@@ -31,15 +31,16 @@ That prints `b is from list 1, position 1`. demo/main.stet shows all three merge
 - **If a float key may be NaN,** give it a place in the order, as `a < b or (b.is_nan() and not a.is_nan())` does. That goes for a float in a tuple too. With a plain `<`, a NaN ties with every number, and the merge panics if it can see that. It can't always: if the keys that it ties with are all equal, it passes for one of them.
 - A later list is newer, and so is a later position in one list. Lists and positions count from 0.
 - If a list isn't sorted, the call fails with `Unsorted { list, position }`, for the first such list and its first item that comes before the previous one.
-- If `add` fails, `combine` fails with the same failure.
+- If `add` fails, `combine` fails with the same failure. So if `add` makes a merge of its own, catch its `Unsorted` there and fail with another type, or it will seem to be about the outer lists.
+- If the items borrow, as a `Str` does, `add` can't store a borrow from `next` in the total. Give such a field a type that owns its value.
 - **If you merge only some of your files,** the markers still have to hide entries in the older ones. Pass `_ => false` for `is_deletion`, which keeps the markers that win.
 - The lists are only read, and the result holds copies of their items.
 
 ## Speed
-bench/main.stet merges 500 lists of 10,000 items. On one machine, each merge took about 0.45 s with numbers as keys, and 1.1 s with text. Joining the lists and sorting them took 0.23 s and 1.55 s, so for plain numbers a sort is quicker. Besides the result, a merge keeps three numbers for each list, and one for each entry that has the current key.
+bench/main.stet merges 500 lists of 10,000 items. On one machine, each merge took about 0.5 s with numbers as keys, and 1.3 s with text. Joining the lists and sorting them took 0.27 s and 1.8 s, so for plain numbers a sort is quicker. Besides the result, a merge keeps three numbers for each list, and one for each entry that has the current key.
 
 ## What's proved
-The merges are generic, and a proof is checked for particular items and functions, which proved.stet and proofs/ supply. For your own, put a claim on the function that calls the merge.
+The merges are generic, and a proof is checked for particular items and functions, which proved.stet and proofs/ supply. For your own, put a claim on the function that calls the merge, as slow/importer.sh does. With text keys, `never panics` for `combine` takes `stet prove --thorough`.
 
 **For records that are compared by an Int key:**
 - Each merge refuses exactly the unsorted inputs, and names the first such list and its first offending position.
@@ -51,20 +52,25 @@ The merges are generic, and a proof is checked for particular items and function
 - Each merge ends, and doesn't panic if `add` keeps the key and doesn't panic itself. One step is left out: that `keep_all` can add up the lists' sizes without overflow.
 
 **For any comparison of Ints, however inconsistent,** if a result comes back:
-- Every source is true, `keep_all` and `combine` lose and repeat no entry, and `combine` builds its items as above. Nothing is promised about their order, or about which entries a marker hides.
+- Every source is true, `keep_all` and `combine` lose and repeat no entry, and `combine` builds its items as above.
+- Each item from `combine` is strictly after the previous one, because that's checked on every call. Nothing else is proved about order, or about which entries a marker hides.
 - The comparison put no list's first item before itself, as `<=` would.
 
-**For float keys:**
+**For keys that are one float:**
 - With a plain `<`, no merge returns a result for lists that hold a NaN, if some key differs from the very first key or from the previous one, with the lists joined end to end. Otherwise a NaN can get through (see NOTES.md).
-- With the comparison above that sorts NaN last, or with `<` and no NaN, `keep_newest` doesn't panic, and keeps exactly the newest entries that aren't markers. The other two merges' order isn't proved for floats.
+- With a plain `<`, the keys from `combine` strictly rise even if `add` makes one NaN, because that's checked on every call.
+- With the comparison above that sorts NaN last, or with `<` and no NaN, `keep_newest` doesn't panic, and keeps exactly the newest entries that aren't markers.
+- With the comparison that sorts NaN last, `keep_all` gives the numbers in order and then the NaNs, and `combine` only combines entries with the same key. Neither panics, with an `add` that does nothing and apart from the sum of sizes.
 
 The merges' own claims are also proved for the numbers and text that the demo and the benchmark use, for calls that don't panic. What `combine` builds isn't proved for an `add` that uses a port or edits anything but its total.
 
 **Only tested:**
 - The cost of each merge: its comparisons, on five shapes of input, and all its work on 20,000 lists.
 - That the failure which reaches the caller is `add`'s own, and that every list is checked before `add` is first called.
+- That a NaN in a key's last part is caught, if the keys that it ties with aren't all equal.
+- That whatever the comparison, a result from `keep_all` has no item before the previous one, and `keep_newest` only loses an entry to a newer one that ties with it.
 - The tests also compare each merge with a plain model, on generated lists and on a million entries.
 
-**Checked at run time,** with a panic: that `add` hasn't changed a key, that `before` doesn't put a list's first item before itself, that no key ties with both of two keys that were found to differ, as a NaN would, and the bracket's own indexes.
+**Checked at run time,** with a panic: that `add` hasn't changed a key, that `before` doesn't put a list's first item before itself or two neighbors each before the other, that no key ties with both of two keys that were found to differ, as a NaN would, and the bracket's own indexes.
 
-**Not checked:** that `before` is a consistent order in any other way, since that would take a look at every pair of items. A cycle, or a comparison with a tolerance, can pass. So can an `add` that turns a key into NaN.
+**Not checked:** that `before` is a consistent order in any other way, since that would take a look at every pair of items. A cycle, or a comparison with a tolerance, may panic on some lists and pass on others. An `add` that turns a key into NaN passes if that's still in order with the other results, as when it's the only one.
