@@ -57,7 +57,21 @@ pub fn Bracket.new(lists: [List<T>], before: fn(T, T) -> Bool) -> Bracket<T> {
   claim result.is_ready(before) and identical(result.lists, lists)
   claim every source: Source { result.is_left(source) == is_in(lists, source) }
 
-  fronts = List<Size>.filled(lists.size, 0)
+  Bracket.starting_at(lists, List<Size>.filled(lists.size, 0), before)
+}
+
+// The same, but leaves out each list's items ahead of its position in `fronts`.
+pub fn Bracket.starting_at(
+  lists: [List<T>],
+  take fronts: List<Size>,
+  before: fn(T, T) -> Bool,
+) -> Bracket<T> {
+  require fronts.size == lists.size
+  claim result.is_ready(before) and identical(result.lists, lists)
+  claim every source: Source {
+    result.is_left(source) == (is_in(lists, source) and source.position >= fronts[source.list])
+  }
+
   var winners = List<Size>.filled(2 * lists.size, 0)
   for list in 0..lists.size { winners[lists.size + list] = list }
   for node in reverse 1..lists.size {

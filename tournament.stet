@@ -2,11 +2,17 @@
 //
 // Every merge takes the lists oldest first, and a comparison. `before(a, b)` says whether a's key
 // comes strictly before b's, as for `sort_with`. Two keys are equal if neither is before the other.
+//
+// To pay for only some of the keys, see `prepare` in reads.stet.
 
 pub module
 
+part reads
+
 import ./bracket { Bracket, peek_is_first }
+import ./cursor { Cursor }
 import ./input { check_sorted, is_first_fault, shows_no_misuse }
+import ./range { Checked }
 import ./source as origin {
   are_sorted, is_in, is_newest, is_older, is_valid_order, item_at, precedes,
 }

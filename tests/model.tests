@@ -1,5 +1,5 @@
 // Plain, slow versions of the merges, written from the spec, and the inputs to compare them on.
-import tournament { Merged, Source }
+import tournament { Bound, Merged, Source }
 
 // With so few keys, generated lists have many ties.
 pub type Key = Int where 0 <= it <= 5
@@ -38,4 +38,38 @@ pub fn newest_entries(lists: [List<Entry>]) -> List<Merged<Entry>> {
   }
 
   found.values().sorted_by(each => each.item.key)
+}
+
+pub fn is_within(entry: Entry, start: Bound<Entry>, end: Bound<Entry>) -> Bool {
+  has_started = match start {
+    :included(bound) => entry.key >= bound.key
+    :excluded(bound) => entry.key > bound.key
+    :open => true
+  }
+
+  has_started and match end {
+    :included(bound) => entry.key <= bound.key
+    :excluded(bound) => entry.key < bound.key
+    :open => true
+  }
+}
+
+// With so few results in a piece, a read has many.
+pub type PieceSize = Int where 0 <= it <= 4
+
+// The results cut into pieces of these sizes. Once they run out, the pieces are short or empty.
+pub fn cut<T: Copy>(results: [T], sizes: [Int]) -> List<List<T>> {
+  var pieces = List<List<T>>(), done = 0
+  for size in sizes {
+    piece = copy results[done..].first_items(size)
+    done += piece.size
+    pieces.push(piece)
+  }
+
+  pieces
+}
+
+// The drawn sizes, then one that takes the rest, and one more.
+pub fn to_the_end(sizes: [PieceSize]) -> List<Int> {
+  sizes.map(size => Int(size)) + [Int.max_value(), 1]
 }

@@ -1,0 +1,25 @@
+// A short way to write lists and results. `c30@1.1` is key c with value 30, from list 1,
+// position 1. The value x is a deletion marker.
+import tournament { Merged, Source }
+
+pub data Row { key: Text, value: Int? = none }
+
+pub fn by_letter(a: Row, b: Row) -> Bool { a.key < b.key }
+
+pub fn key(letter: Str) -> Row { Row { key: letter } }
+
+pub fn rows(lists: [Str]) -> List<List<Row>> {
+  lists.map(list => list.words().map(word => Row { key: word[..1], value: word[1..].to_int() }))
+}
+
+pub fn three_lists() -> List<List<Row>> { rows(["a1 b2 c3 e5", "bx c30 c31 f6", "c300 dx ex g7"]) }
+
+fn describe(row: Row, sources: [Source]) -> Text {
+  value = if row.value is some(number) { "{number}" } else { "x" }
+  places = sources.map(source => "{source.list}.{source.position}").join(",")
+  "{row.key}{value}@{places}"
+}
+
+pub fn show(piece: [Merged<Row>]) -> Text {
+  piece.map(each => describe(each.item, [each.source])).join(" ")
+}
