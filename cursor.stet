@@ -21,8 +21,16 @@ pub fn Cursor.new(checked: Checked<T>, start: Bound<T>, end: Bound<T>) -> Cursor
 
 // Returns where the next item is and moves past it, or returns none if the range has run out.
 pub fn Cursor.pop(edit self) -> Source? {
-  // If the winner is beyond the range, so is everything that it beat.
-  next = try @bracket.peek()
-  if next.position >= @ends[next.list] { return none }
+  if not @has_next() { return none }
   @bracket.pop(@checked.before)
+}
+
+// Whether the range's next item has the same key as one that was already popped.
+pub fn Cursor.next_ties_with(self, popped: T) -> Bool {
+  @has_next() and @bracket.next_ties_with(popped, @checked.before)
+}
+
+// If the bracket's winner is beyond the range, so is everything that it beat.
+fn Cursor.has_next(self) -> Bool {
+  @bracket.peek() is some(next) and next.position < @ends[next.list]
 }

@@ -40,3 +40,32 @@ pub fn KeepAllRead.next<T: Copy>(edit self, count: Int) -> List<Merged<T>> {
 
   piece
 }
+
+pub type KeepNewestRead<T> { cursor: Cursor<T>, is_deletion: fn(T) -> Bool }
+
+// Starts a read of what `keep_newest` gives for the keys from `start` to `end`. `is_deletion` is
+// kept for all its pieces, so it has to be a named function.
+pub fn Prepared.keep_newest(
+  self,
+  start: Bound<T>,
+  end: Bound<T>,
+  take is_deletion: fn(T) -> Bool,
+) -> KeepNewestRead<T> {
+  from self
+
+  KeepNewestRead { cursor: Cursor.new(@checked, start, end), is_deletion }
+}
+
+// Returns the next `count` results. Hidden entries and deleted keys don't count.
+pub fn KeepNewestRead.next<T: Copy>(edit self, count: Int) -> List<Merged<T>> {
+  require count >= 0
+
+  var piece = List<Merged<T>>()
+  while piece.size < count and @cursor.pop() is some(source) {
+    item = item_at(@cursor.checked.lists, source)
+    is_hidden = @cursor.next_ties_with(item)
+    if not is_hidden and not @is_deletion(item) { piece.push(Merged { item, source }) }
+  }
+
+  piece
+}

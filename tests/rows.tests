@@ -6,6 +6,8 @@ pub data Row { key: Text, value: Int? = none }
 
 pub fn by_letter(a: Row, b: Row) -> Bool { a.key < b.key }
 
+pub fn is_marker(row: Row) -> Bool { row.value is none }
+
 pub fn key(letter: Str) -> Row { Row { key: letter } }
 
 pub fn rows(lists: [Str]) -> List<List<Row>> {
