@@ -2,7 +2,7 @@
 
 import ./bracket { Bracket }
 import ./range { Bound, Checked }
-import ./source { Source }
+import ./source { Source, item_at }
 
 pub type Cursor<T> {
   // This is borrowed, since a copy of the comparison would copy the arguments stored with it.
@@ -23,6 +23,15 @@ pub fn Cursor.new(checked: Checked<T>, start: Bound<T>, end: Bound<T>) -> Cursor
 pub fn Cursor.pop(edit self) -> Source? {
   if not @has_next() { return none }
   @bracket.pop(@checked.before)
+}
+
+// Pops every entry that has the next key, and returns their sources, oldest first.
+pub fn Cursor.pop_key(edit self) -> List<Source>? {
+  first = try @pop()
+  oldest = item_at(@checked.lists, first)
+  var sources: List<Source> = [first]
+  while @next_ties_with(oldest) and @pop() is some(source) { sources.push(source) }
+  sources
 }
 
 // Whether the range's next item has the same key as one that was already popped.

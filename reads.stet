@@ -69,3 +69,68 @@ pub fn KeepNewestRead.next<T: Copy>(edit self, count: Int) -> List<Merged<T>> {
 
   piece
 }
+
+pub type CombineRead<T> {
+  cursor: Cursor<T>,
+  // The sources of each key that the cursor has passed, but that hasn't been handed out. They wait
+  // here after a failure, since a copy of the bracket to go back to would cost a look at every
+  // list.
+  waiting: Deque<List<Source>>,
+  // The last item that was handed out, which the next has to come after.
+  previous: T?,
+}
+
+// Starts a read of what `combine` gives for the keys from `start` to `end`.
+pub fn Prepared.combine(self, start: Bound<T>, end: Bound<T>) -> CombineRead<T> {
+  from self
+
+  CombineRead { cursor: Cursor.new(@checked, start, end), waiting: Deque(), previous: none }
+}
+
+// Returns the next `count` results, and only calls `add` for their keys. If `add` fails, so does
+// this request, and the read stays where it was.
+//
+// `add` is given each time because a function that's kept can't fail with its caller's own type.
+pub fn CombineRead.next<T: Copy, E>(
+  edit self,
+  count: Int,
+  add: fn(edit T, T) fails E,
+) -> List<Combined<T>> fails E {
+  require count >= 0
+
+  checked = @cursor.checked
+  var items = List<T>()
+  while items.size < count {
+    if items.size == @waiting.size { @waiting.push_back(@cursor.pop_key() else break) }
+    item = fold(@waiting[items.size], checked.lists, checked.before, add)
+
+    // A key that became NaN still ties with the old one, but has no place beside its neighbors.
+    if (items.last() else @previous) is some(previous) and not checked.before(previous, item) {
+      key_was_changed()
+    }
+
+    items.push(item)
+  }
+
+  // Nothing can fail now, so the read moves on.
+  if items.last() is some(last) { @previous = last }
+  var piece = List<Combined<T>>()
+  for item in take items { piece.push(Combined { item, sources: @waiting.remove(0) }) }
+  piece
+}
+
+// Returns a copy of the first of these entries, with each later one added in turn.
+fn fold<T: Copy, E>(
+  sources: [Source],
+  lists: [List<T>],
+  before: fn(T, T) -> Bool,
+  add: fn(edit T, T) fails E,
+) -> T fails E {
+  from lists, add
+
+  oldest = item_at(lists, sources[0])
+  var item = copy oldest
+  for source in sources[1..] { add(edit item, item_at(lists, source)) }
+  if sources.size > 1 and (before(item, oldest) or before(oldest, item)) { key_was_changed() }
+  item
+}

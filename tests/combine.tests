@@ -1,5 +1,5 @@
 import tournament { Combined, Unsorted, combine }
-import ./model { Entry, at, by_key, each_sorted, stable_sort }
+import ./model { Entry, at, by_key, each_sorted, mix, mixed_entries }
 
 data Count { word: Text, times: u8 }
 data TooMany { word: Text }
@@ -31,17 +31,8 @@ test "an unsorted list is reported before anything is combined" {
   ]) fails Unsorted { list: 1, position: 2 }
 }
 
-// The result depends on the order of the values, and on how often each is mixed in.
-fn mix(total: u8, next: u8) -> u8 { total *% 31 +% next +% 1 }
-
 test "each key's entries are combined once each, oldest first" (drawn: List<List<Entry>>) {
   lists = each_sorted(drawn)
-  expected = stable_sort(lists).chunks_by(each => each.item.key).map(group => {
-    var item = copy group[0].item
-    for later in group[1..] { item.value = mix(item.value, later.item.value) }
-    Combined { item, sources: group.map(each => each.source) }
-  })
-
   expect combine(lists, by_key, (edit total, next) => total.value = mix(total.value, next.value))
-    == expected
+    == mixed_entries(lists)
 }

@@ -1,5 +1,5 @@
 // Plain, slow versions of the merges, written from the spec, and the inputs to compare them on.
-import tournament { Bound, Merged, Source }
+import tournament { Bound, Combined, Merged, Source }
 
 // With so few keys, generated lists have many ties.
 pub type Key = Int where 0 <= it <= 5
@@ -38,6 +38,18 @@ pub fn newest_entries(lists: [List<Entry>]) -> List<Merged<Entry>> {
   }
 
   found.values().sorted_by(each => each.item.key)
+}
+
+// The result depends on the order of the values, and on how often each is mixed in.
+pub fn mix(total: u8, next: u8) -> u8 { total *% 31 +% next +% 1 }
+
+// For each key, its oldest entry with the later ones' values mixed in.
+pub fn mixed_entries(lists: [List<Entry>]) -> List<Combined<Entry>> {
+  stable_sort(lists).chunks_by(each => each.item.key).map(group => {
+    var item = copy group[0].item
+    for later in group[1..] { item.value = mix(item.value, later.item.value) }
+    Combined { item, sources: group.map(each => each.source) }
+  })
 }
 
 pub fn is_within(entry: Entry, start: Bound<Entry>, end: Bound<Entry>) -> Bool {

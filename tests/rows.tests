@@ -1,6 +1,6 @@
 // A short way to write lists and results. `c30@1.1` is key c with value 30, from list 1,
 // position 1. The value x is a deletion marker.
-import tournament { Merged, Source }
+import tournament { Combined, Merged, Source }
 
 pub data Row { key: Text, value: Int? = none }
 
@@ -24,4 +24,16 @@ fn describe(row: Row, sources: [Source]) -> Text {
 
 pub fn show(piece: [Merged<Row>]) -> Text {
   piece.map(each => describe(each.item, [each.source])).join(" ")
+}
+
+pub fn show_combined(piece: [Combined<Row>]) -> Text {
+  piece.map(each => describe(each.item, each.sources)).join(" ")
+}
+
+pub data Negative { value: Int }
+
+pub fn sum(edit total: Row, next: Row) {
+  value = next.value else panic("a marker was summed")
+  if value < 0 { fail Negative { value } }
+  total.value = total.value.map(so_far => so_far + value)
 }
