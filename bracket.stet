@@ -131,6 +131,15 @@ pub fn Bracket.pop(edit self, before: fn(T, T) -> Bool) -> Source? {
   source
 }
 
+// The same as `pop`, but also drops the rest of that item's list.
+pub fn Bracket.pop_last(edit self, before: fn(T, T) -> Bool) -> Source? {
+  source = try @peek()
+  if @ties.admit(item_at(@lists, source), before) is some(misuse) { report(misuse) }
+  @fronts[source.list] = @lists[source.list].size
+  replay(@lists, @fronts, edit @winners, source.list, before)
+  source
+}
+
 // Whether the next item has the same key as one that was already popped. The next can't come before
 // that one, so one comparison is enough.
 pub fn Bracket.next_ties_with(self, popped: T, before: fn(T, T) -> Bool) -> Bool {

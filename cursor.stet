@@ -1,4 +1,7 @@
 // A bracket that only hands out the sources in a range of keys.
+//
+// A list counts as having run out when it has no more in the range. If what's beyond went on
+// competing, a NaN there could beat the other lists' items, and end the read too soon.
 
 import ./bracket { Bracket }
 import ./range { Bound, Checked }
@@ -15,14 +18,24 @@ pub type Cursor<T> {
 pub fn Cursor.new(checked: Checked<T>, start: Bound<T>, end: Bound<T>) -> Cursor<T> {
   from checked
 
-  bracket = Bracket.starting_at(checked.lists, checked.starts(start), checked.before)
-  Cursor { checked, bracket, ends: checked.ends(end) }
+  starts = checked.starts(start)
+  ends = checked.ends(end)
+  var fronts = List<Size>()
+  for list, items in checked.lists {
+    fronts.push(if starts[list] < ends[list] { starts[list] } else { items.size })
+  }
+
+  Cursor { checked, bracket: Bracket.starting_at(checked.lists, fronts, checked.before), ends }
 }
 
 // Returns where the next item is and moves past it, or returns none if the range has run out.
 pub fn Cursor.pop(edit self) -> Source? {
-  if not @has_next() { return none }
-  @bracket.pop(@checked.before)
+  next = try @bracket.peek()
+  if next.position + 1 < @ends[next.list] {
+    @bracket.pop(@checked.before)
+  } else {
+    @bracket.pop_last(@checked.before)
+  }
 }
 
 // Pops every entry that has the next key, and returns their sources, oldest first.
@@ -36,10 +49,5 @@ pub fn Cursor.pop_key(edit self) -> List<Source>? {
 
 // Whether the range's next item has the same key as one that was already popped.
 pub fn Cursor.next_ties_with(self, popped: T) -> Bool {
-  @has_next() and @bracket.next_ties_with(popped, @checked.before)
-}
-
-// If the bracket's winner is beyond the range, so is everything that it beat.
-fn Cursor.has_next(self) -> Bool {
-  @bracket.peek() is some(next) and next.position < @ends[next.list]
+  @bracket.next_ties_with(popped, @checked.before)
 }

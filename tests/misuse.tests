@@ -5,13 +5,13 @@ import tasks
 import tournament { Unsorted, combine, keep_all, keep_newest }
 import ./model { Merge }
 
-const not_strict = "the comparison puts an item before itself: use < or >, and not <= or >="
-const both_ways = "the comparison puts two keys each before the other"
-const no_order = "a key ties with two keys that differ, as a NaN does"
-const key_changed = "the function that combines equal keys changed the key"
+pub const not_strict = "the comparison puts an item before itself: use < or >, and not <= or >="
+pub const both_ways = "the comparison puts two keys each before the other"
+pub const no_order = "a key ties with two keys that differ, as a NaN does"
+pub const key_changed = "the function that combines equal keys changed the key"
 
 // The message that the work panics with, or none if it doesn't.
-fn panic_of<E: Copy>(work: concurrent fn() fails E) -> Text? {
+pub fn panic_of<E: Copy>(work: concurrent fn() fails E) -> Text? {
   sim.allow_panics(1)
   tasks.isolated(work) catch tasks.StopReport(_) { return runtime.last_stop()?.message }
   none
@@ -39,7 +39,7 @@ test "it's caught whichever list has the only items, and however many there are"
   expect panic_of(() => run(merge, lists, (a, b) => a <= b)) == not_strict
 }
 
-const nan = F64.nan()
+pub const nan = F64.nan()
 
 test "a NaN can't make an unsorted list pass for sorted" {
   merge = each(Merge.all)
@@ -99,11 +99,11 @@ test "an unsorted list is reported, even if an earlier list has a NaN" {
 }
 
 // A key in two parts. A NaN here only ties with the other keys of its own sensor.
-data Sample { sensor: Int, time: F64, is_deletion: Bool = false }
+pub data Sample { sensor: Int, time: F64, is_deletion: Bool = false }
 
-fn sample(sensor: Int, time: F64) -> Sample { Sample { sensor, time } }
+pub fn sample(sensor: Int, time: F64) -> Sample { Sample { sensor, time } }
 
-fn by_sensor_and_time(a: Sample, b: Sample) -> Bool {
+pub fn by_sensor_and_time(a: Sample, b: Sample) -> Bool {
   a.sensor < b.sensor or (a.sensor == b.sensor and a.time < b.time)
 }
 
@@ -124,10 +124,10 @@ test "a NaN in a key's second part is caught too" {
   expect panic_of(() => run(merge, lists, by_sensor_and_time)) == no_order
 }
 
-type Digit = Int where 0 <= it <= 2
-type Drawn = List<(Digit, Digit)>
+pub type Digit = Int where 0 <= it <= 2
+pub type Drawn = List<(Digit, Digit)>
 
-fn samples(keys: Drawn) -> List<Sample> {
+pub fn samples(keys: Drawn) -> List<Sample> {
   keys.sorted().map(((sensor, time)) => sample(sensor, F64(time)))
 }
 

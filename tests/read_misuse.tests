@@ -1,0 +1,110 @@
+// A read catches the caller's bugs as a merge does, wherever its pieces are cut.
+import tournament { Bound, prepare }
+import ./misuse {
+  Digit, Drawn, Sample, both_ways, by_sensor_and_time, key_changed, nan, no_order, not_strict,
+  panic_of, sample, samples,
+}
+import ./model { Merge }
+
+fn less<T: Ordered>(a: T, b: T) -> Bool { a < b }
+fn nothing_is_a_marker<T>(_item: T) -> Bool { false }
+
+// Reads a range to its end, in pieces of one size.
+fn read_out<T: Copy>(
+  merge: Merge,
+  lists: [List<T>],
+  take before: fn(T, T) -> Bool,
+  start: Bound<T> = :open,
+  end: Bound<T> = :open,
+  size: Int = 1,
+) {
+  prepared = prepare(lists, before)
+  match merge {
+    :keep_all => {
+      var reading = prepared.keep_all(start, end)
+      while reading.next(size).size == size {}
+    }
+    :keep_newest => {
+      var reading = prepared.keep_newest(start, end, nothing_is_a_marker)
+      while reading.next(size).size == size {}
+    }
+    :combine => {
+      var reading = prepared.combine(start, end)
+      while reading.next(size, (edit _, _) => {}).size == size {}
+    }
+  }
+}
+
+fn at_most(a: Int, b: Int) -> Bool { a <= b }
+
+test "preparing panics as a merge does before its first item" {
+  expect panic_of(() => _ = prepare<Int>([[], [1]], at_most)) == not_strict
+  expect panic_of(() => _ = prepare<F64>([[3.0, nan, 1.0], [2.0]], less)) == no_order
+}
+
+test "a negative size panics" {
+  expect panic_of(() => read_out<Int>(each(Merge.all), [[1]], less, size: -1)) is not none
+}
+
+fn either_part_is_less(a: (Int, Int), b: (Int, Int)) -> Bool { a.0 < b.0 or a.1 < b.1 }
+
+test "two keys that are each before the other are caught, even in different pieces" {
+  merge = each(Merge.all)
+  size = each(1, 2)
+  lists: List<List<(Int, Int)>> = [[(1, 2)], [(2, 1)]]
+  expect panic_of(() => read_out(merge, lists, either_part_is_less, size: size)) == both_ways
+}
+
+test "a read of a whole sensor catches one NaN exactly if a merge does" (
+  merge: Merge,
+  sensor: Digit,
+  older: List<Drawn>,
+  ahead: Drawn,
+  behind: Drawn,
+  newer: List<Drawn>,
+  extra_size: Digit,
+) {
+  with_nan = samples(ahead.filter(key => key.0 <= sensor))
+    + [sample(sensor, nan)]
+    + samples(behind.filter(key => key.0 >= sensor))
+
+  lists = older.map(samples) + [with_nan] + newer.map(samples)
+  keys = (older + [ahead, behind] + newer).flat_map(list => list.filter(key => key.0 == sensor))
+  expected: Text? = if Set.of(keys).size > 1 { no_order } else { none }
+  start: Bound<Sample> = :included(sample(sensor, 0.0))
+  end: Bound<Sample> = :included(sample(sensor, 2.0))
+  expect panic_of(() => read_out(merge, lists, by_sensor_and_time, start, end, 1 + extra_size))
+    == expected
+}
+
+test "a NaN that's left out of the range doesn't cut the other lists short" {
+  lists: List<List<Sample>> = [[sample(0, 0.0), sample(1, nan)], [sample(1, 1.0), sample(1, 2.0)]]
+  prepared = prepare(lists, by_sensor_and_time)
+  var reading = prepared.keep_all(:open, :excluded(sample(1, 9.0)))
+  expect reading.next(9).map(each => each.item.time) == [0.0, 1.0, 2.0]
+}
+
+test "a function that changes a key, even to NaN, is caught wherever the pieces are cut" {
+  key = each(1.0, 2.0, 3.0)
+  changed = each(key - 0.5, key + 0.5, nan)
+  size = each(1, 2, 3)
+  lists: List<List<F64>> = [[1.0, 2.0, 3.0], [key]]
+  expect panic_of(() => {
+    prepared = prepare(lists, less)
+    var reading = prepared.combine(:open, :open)
+    while reading.next(size, (edit total, _) => total = changed).size == size {}
+  }) == key_changed
+}
+
+data Refused {}
+
+test "a key that became NaN is still caught after a request has failed" {
+  lists: List<List<F64>> = [[1.0, 2.0, 3.0], [1.0, 2.0]]
+  expect panic_of(() => {
+    prepared = prepare(lists, less)
+    var reading = prepared.combine(:open, :open)
+    _ = reading.next(1, (edit total, _) => total = nan)
+    _ = reading.next(1, (edit _, _) => fail Refused {}) catch _ {}
+    _ = reading.next(1, (edit _, _) => {})
+  }) == key_changed
+}
