@@ -12,18 +12,19 @@ Unsorted is Shown {
   fn text(self) -> Text { "list {@list} is out of order at position {@position}" }
 }
 
-// Fails with the first offending position of the first list that isn't sorted.
-pub fn check_sorted<T>(lists: [List<T>], before: fn(T, T) -> Bool) fails Unsorted {
+// Two items of which the first comes before the second. Every key is tried against the same two.
+pub type OrderedPair = (Source, Source)
+
+// Fails with the first offending position of the first list that isn't sorted. Returns the two
+// items that it tried every key against, unless it found none that differ.
+pub fn check_sorted<T>(lists: [List<T>], before: fn(T, T) -> Bool) -> ignorable OrderedPair?
+    fails Unsorted {
   claim succeeds == are_sorted(lists, before)
   claim if fails Unsorted(fault) { is_first_fault(lists, fault, before) }
   claim if succeeds { shows_no_misuse(lists, before) }
 
   for list, items in lists {
-    // With `<=`, no two keys would be equal, so a deletion marker would silently hide nothing.
-    if items.first() is some(item) and before(item, item) {
-      panic("the comparison puts an item before itself: use < or >, and not <= or >=")
-    }
-
+    if items.first() is some(item) { check_strict(item, before) }
     for position in 1..items.size {
       if before(items[position], items[position - 1]) { fail Unsorted { list, position } }
     }
@@ -32,30 +33,48 @@ pub fn check_sorted<T>(lists: [List<T>], before: fn(T, T) -> Bool) fails Unsorte
   check_comparable(lists, before)
 }
 
+// Makes the same checks on a key that isn't in the lists. `pair` is what `check_sorted` returned.
+pub fn check_key<T>(key: T, lists: [List<T>], pair: OrderedPair?, before: fn(T, T) -> Bool) {
+  check_strict(key, before)
+  if pair is some((low, high)) {
+    check_placed(key, item_at(lists, low), item_at(lists, high), before)
+  }
+}
+
+// With `<=`, no two keys would be equal, so a deletion marker would silently hide nothing.
+fn check_strict<T>(item: T, before: fn(T, T) -> Bool) {
+  if before(item, item) {
+    panic("the comparison puts an item before itself: use < or >, and not <= or >=")
+  }
+}
+
+fn check_placed<T>(item: T, lower: T, higher: T, before: fn(T, T) -> Bool) {
+  if not before(lower, item) and not before(item, higher) { report(:no_place) }
+}
+
 // Panics if an item ties with two keys that differ, as a NaN does. It would pass for sorted
 // anywhere, and a marker with such a key would hide whichever entry it came to stand beside.
 //
 // Any two keys that differ will show it, so every item is tried against the same two.
-fn check_comparable<T>(lists: [List<T>], before: fn(T, T) -> Bool) {
+fn check_comparable<T>(lists: [List<T>], before: fn(T, T) -> Bool) -> OrderedPair? {
   claim if shows_a_difference(lists, before) { have_places(lists, before) }
 
-  (low, high) = find_ordered_pair(lists, before) else return
+  (low, high) = try find_ordered_pair(lists, before)
   lower = item_at(lists, low)
   higher = item_at(lists, high)
   for items in lists {
-    for item in items {
-      if not before(lower, item) and not before(item, higher) { report(:no_place) }
-    }
+    for item in items { check_placed(item, lower, higher, before) }
   }
 
   // These are the two that `have_places` asks for.
   prove are_placed_by(lists, low, high, before)
+  (low, high)
 }
 
 // Looks for two items of which one comes before the other, and returns them in that order. Trying
 // every pair would take too long, so each item meets the very first one and, since that may be the
 // NaN, the previous one.
-fn find_ordered_pair<T>(lists: [List<T>], before: fn(T, T) -> Bool) -> (Source, Source)? {
+fn find_ordered_pair<T>(lists: [List<T>], before: fn(T, T) -> Bool) -> OrderedPair? {
   claim match result {
     some((low, high)) => is_before(lists, low, high, before)
     none => not shows_a_difference(lists, before)
@@ -87,7 +106,7 @@ fn put_in_order<T>(
   a: Source,
   b: Source,
   before: fn(T, T) -> Bool,
-) -> (Source, Source)? {
+) -> OrderedPair? {
   if before(item_at(lists, a), item_at(lists, b)) { return (a, b) }
   if before(item_at(lists, b), item_at(lists, a)) { return (b, a) }
   none

@@ -108,3 +108,35 @@ test "a key that became NaN is still caught after a request has failed" {
     _ = reading.next(1, (edit _, _) => {})
   }) == key_changed
 }
+
+// Puts the key at either end of a range, included or not, and returns what that read panics with.
+fn panic_of_bound<T: Copy>(lists: [List<T>], take before: fn(T, T) -> Bool, key: T) -> Text? {
+  merge = each(Merge.all)
+  bound = each<Bound<T>>(:included(key), :excluded(key))
+  (start, end) = each<(Bound<T>, Bound<T>)>((bound, :open), (:open, bound))
+  panic_of(() => read_out(merge, lists, before, start, end))
+}
+
+test "a NaN for either bound panics" {
+  expect panic_of_bound<F64>([[1.0], [2.0]], less, nan) == no_order
+}
+
+test "a NaN bound panics exactly if preparing would for such a key" (drawn: List<List<Digit>>) {
+  lists = drawn.map(keys => keys.sorted().map(key => F64(key)))
+  with_key = lists + [[nan].list()]
+  expect panic_of_bound(lists, less, nan) == panic_of(() => _ = prepare(with_key, less))
+}
+
+fn less_or_nan(a: F64, b: F64) -> Bool { a < b or b.is_nan() }
+fn nan_last(a: F64, b: F64) -> Bool { a < b or (b.is_nan() and not a.is_nan()) }
+
+test "so does one that the comparison puts before itself" {
+  expect panic_of_bound<F64>([[1.0], [2.0]], less_or_nan, nan) == not_strict
+}
+
+test "a NaN is a bound like any other if the comparison gives it a place" {
+  lists: List<List<F64>> = [[1.0, nan], [2.0]]
+  prepared = prepare(lists, nan_last)
+  var reading = prepared.keep_all(:open, :excluded(nan))
+  expect reading.next(9).map(each => each.item) == [1.0, 2.0]
+}
