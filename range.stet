@@ -1,6 +1,7 @@
 // Finds where a range of keys starts and ends in lists that have been checked.
 
 import ./input { OrderedPair, Unsorted, check_key, check_sorted }
+import ./ties { bridges, report }
 
 // One end of a range. Only the item's key counts, and it needn't be in any list.
 pub type Bound<T> = included(T) | excluded(T) | open
@@ -21,8 +22,8 @@ pub fn Checked.new(lists: [List<T>], take before: fn(T, T) -> Bool) -> Checked<T
 // For each list, the position of its first item that isn't ahead of the range.
 pub fn Checked.starts(self, start: Bound<T>) -> List<Size> {
   match start {
-    :included(key) => @count_before(key)
-    :excluded(key) => @count_through(key)
+    :included(key) => @find(key).map(span => span.start)
+    :excluded(key) => @find(key).map(span => span.end)
     :open => List<Size>.filled(@lists.size, 0)
   }
 }
@@ -30,18 +31,46 @@ pub fn Checked.starts(self, start: Bound<T>) -> List<Size> {
 // For each list, the position of its first item that's beyond the range.
 pub fn Checked.ends(self, end: Bound<T>) -> List<Size> {
   match end {
-    :included(key) => @count_through(key)
-    :excluded(key) => @count_before(key)
+    :included(key) => @find(key).map(span => span.end)
+    :excluded(key) => @find(key).map(span => span.start)
     :open => @lists.map(items => items.size)
   }
 }
 
-fn Checked.count_before(self, key: T) -> List<Size> {
+// The positions in one list whose items tie with a key. If none do, it's where the key would go.
+data Span { start: Size, end: Size }
+
+// Finds a bound in each list, and panics if it's seen to be a NaN.
+fn Checked.find(self, key: T) -> List<Span> {
   check_key(key, @lists, @pair, @before)
-  @lists.map(items => items.partition_point(item => @before(item, key)))
+  var spans = List<Span>(), earlier: read T? = none
+  for items in @lists {
+    span = find_ties(items, key, @before)
+
+    // `check_key` misses a key such as (sensor, NaN), but not all that tie with it will be equal.
+    if span.start < span.end {
+      first = items[span.start]
+      if bridges(key, first, items[span.end - 1], @before) { report(:no_place) }
+      if earlier is some(other) and bridges(key, other, first, @before) { report(:no_place) }
+      earlier = first
+    }
+
+    spans.push(span)
+  }
+
+  spans
 }
 
-fn Checked.count_through(self, key: T) -> List<Size> {
-  check_key(key, @lists, @pair, @before)
-  @lists.map(items => items.partition_point(item => not @before(key, item)))
+fn find_ties<T>(items: [T], key: T, before: fn(T, T) -> Bool) -> Span {
+  start = items.partition_point(item => before(item, key))
+
+  // Few items tie as a rule, so doubling a step from there is cheaper than a second full search.
+  rest = items[start..]
+  var reach = 0
+  while reach < rest.size and not before(key, rest[reach]) { reach = 2 * reach + 1 }
+  end = start + rest.first_items(reach).partition_point(item => not before(key, item))
+
+  // A NaN among lower keys can stop the first search too soon, and they mustn't pass for ties.
+  if start < end and before(items[end - 1], key) { return Span { start: end, end } }
+  Span { start, end }
 }

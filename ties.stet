@@ -57,7 +57,7 @@ pub fn Ties.admit(edit self, take item: read T, before: fn(T, T) -> Bool) -> Mis
 }
 
 // Whether the item ties with two keys that differ.
-fn bridges<T>(item: T, a: T, b: T, before: fn(T, T) -> Bool) -> Bool {
+pub fn bridges<T>(item: T, a: T, b: T, before: fn(T, T) -> Bool) -> Bool {
   not is_tie(a, b, before) and is_tie(item, a, before) and is_tie(item, b, before)
 }
 

@@ -140,3 +140,28 @@ test "a NaN is a bound like any other if the comparison gives it a place" {
   var reading = prepared.keep_all(:open, :excluded(nan))
   expect reading.next(9).map(each => each.item) == [1.0, 2.0]
 }
+
+test "a NaN in a bound's last part is caught exactly if its sensor has two times that differ" (
+  sensor: Digit,
+  drawn: List<Drawn>,
+) {
+  keys = drawn.flat_map(list => list.filter(key => key.0 == sensor))
+  expected: Text? = if Set.of(keys).size > 1 { no_order } else { none }
+  expect panic_of_bound(drawn.map(samples), by_sensor_and_time, sample(sensor, nan)) == expected
+}
+
+test "the search for the end doesn't stop at a NaN, and leave it unseen with keys still to come" {
+  var times = List.filled_by(each(2..=6), time => F64(time))
+  times.insert(each(0..times.size), nan)
+  lists: List<List<Sample>> = [[sample(0, 0.0)] + times.map(time => sample(1, time))]
+  end: Bound<Sample> = :excluded(sample(1, 9.0))
+  expect panic_of(() => read_out(:keep_all, lists, by_sensor_and_time, :open, end)) == no_order
+}
+
+test "a NaN that passes for its sensor's one time in a merge does so in a read" {
+  lists: List<List<Sample>> = [[sample(0, 0.0), sample(0, nan), sample(0, 0.0)]]
+  prepared = prepare(lists, by_sensor_and_time)
+  end = each<Bound<Sample>>(:included(sample(0, 2.0)), :excluded(sample(0, 2.0)))
+  var reading = prepared.keep_all(:open, end)
+  expect reading.next(9).map(each => each.source.position) == [0, 1, 2]
+}
