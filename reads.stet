@@ -105,10 +105,8 @@ pub fn CombineRead.next<T: Copy, E>(
     item = fold(@waiting[items.size], checked.lists, checked.before, add)
 
     // A key that became NaN still ties with the old one, but has no place beside its neighbors.
-    if (items.last() else @previous) is some(previous) and not checked.before(previous, item) {
-      key_was_changed()
-    }
-
+    previous: read T? = if items.is_empty() { @previous } else { items.last() }
+    if previous is some(lower) and not checked.before(lower, item) { key_was_changed() }
     items.push(item)
   }
 
