@@ -1,4 +1,5 @@
 // Times each merge on 500 lists of 10,000 items, beside a sort of the lists joined end to end.
+// Then times reads of the same lists.
 import random
 import tournament { Merged, Source }
 
@@ -24,12 +25,31 @@ fn time<R, E>(name: Str, merge: fn() -> List<R> fails E) fails E {
   Console.print("  {name}: {merged.size.with_commas()} items in {elapsed.ms()} ms")
 }
 
+fn less<T: Ordered>(a: T, b: T) -> Bool { a < b }
+
+fn time_reads<T: Copy + Ordered>(lists: [List<T>]) {
+  start = Clock.monotonic()
+  prepared = tournament.prepare(lists, less)
+  Console.print("  prepare: {(Clock.monotonic() - start).ms()} ms")
+  time("1,000 reads of 100", () => lists[0].chunks(list_size / 1000).list().flat_map(keys => {
+    var reading = prepared.keep_all(:included(keys[0]), :open)
+    reading.next(100)
+  }))
+
+  time("one read of everything, in pieces of 1", () => {
+    var reading = prepared.keep_all(:open, :open), merged = List<Merged<T>>()
+    for _ in 0..list_count * list_size { merged.append(reading.next(1)) }
+    merged
+  })
+}
+
 fn time_all<T: Copy + Ordered>(title: Str, lists: [List<T>]) {
   Console.print(title)
   time("join and sort", () => join_and_sort(lists))
   time("keep_all", () => tournament.keep_all(lists, (a, b) => a < b))
   time("keep_newest", () => tournament.keep_newest(lists, (a, b) => a < b, _ => false))
   time("combine", () => tournament.combine(lists, (a, b) => a < b, (edit _, _) => {}))
+  time_reads(lists)
 }
 
 fn main() {

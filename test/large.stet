@@ -1,12 +1,56 @@
 // Merges a million entries, from hundreds of lists and from very many, and compares each merge with
-// what a stable sort gives.
+// what a stable sort gives. Then reads most of them again, in pieces.
 import random
-import tournament { Merged, Source }
+import tournament { Bound, Combined, Merged, Source }
 
 data Entry { key: Int, count: Int, is_deletion: Bool }
 data Mismatch { merge: Text, list_count: Int }
 
 fn by_key(a: Entry, b: Entry) -> Bool { a.key < b.key }
+
+fn is_deletion(entry: Entry) -> Bool { entry.is_deletion }
+fn add_count(edit total: Entry, next: Entry) { total.count += next.count }
+
+const start: Bound<Entry> = :excluded(Entry { key: 1000, count: 0, is_deletion: false })
+const end: Bound<Entry> = :included(Entry { key: 290_000, count: 0, is_deletion: false })
+
+fn is_within(entry: Entry) -> Bool { 1000 < entry.key <= 290_000 }
+
+// Asks for pieces of 0 to 9 results until one is short, and joins them.
+fn read_out<R>(next: fn(Int) -> List<R>) -> List<R> {
+  var rng = random.new(2), results = List<R>()
+  loop {
+    size = rng.below(10)
+    piece = next(size)
+    is_short = piece.size < size
+    results.append(piece)
+    if is_short { return results }
+  }
+}
+
+fn check_reads(
+  lists: [List<Entry>],
+  all: [Merged<Entry>],
+  live: [Merged<Entry>],
+  totals: [Combined<Entry>],
+) {
+  prepared = tournament.prepare(lists, by_key)
+  var keeping = prepared.keep_all(start, end)
+  if read_out(size => keeping.next(size)) != all.filter(each => is_within(each.item)) {
+    fail Mismatch { merge: "a keep_all read", list_count: lists.size }
+  }
+
+  var newest = prepared.keep_newest(start, end, is_deletion)
+  if read_out(size => newest.next(size)) != live.filter(each => is_within(each.item)) {
+    fail Mismatch { merge: "a keep_newest read", list_count: lists.size }
+  }
+
+  var combining = prepared.combine(start, end)
+  if read_out(size => combining.next(size, add_count))
+      != totals.filter(each => is_within(each.item)) {
+    fail Mismatch { merge: "a combine read", list_count: lists.size }
+  }
+}
 
 fn check(list_count: Size, list_size: Size) {
   var rng = random.new(1), lists = List<List<Entry>>(), expected = List<Merged<Entry>>()
@@ -37,6 +81,8 @@ fn check(list_count: Size, list_size: Size) {
       != groups.map(group => (Int(group.size), group.map(each => each.source))) {
     fail Mismatch { merge: "combine", list_count }
   }
+
+  check_reads(lists, expected, live, totals)
 }
 
 fn main() {
