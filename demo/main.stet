@@ -1,12 +1,20 @@
 // Merges three days of a warehouse's stock records, each sorted by part, in each of the three ways.
+// Then reads some of them a page at a time.
 import tournament { Source }
 
 // A record with no count says that the part is no longer stocked.
 data Record { part: Text, count: Int? }
 
 const days: List<Text> = ["monday", "tuesday", "wednesday"]
+const page_size = 3
 
 fn by_part(a: Record, b: Record) -> Bool { a.part < b.part }
+
+fn is_deleted(record: Record) -> Bool { record.count is none }
+
+fn keep_peak(edit peak: Record, next: Record) {
+  if next.count is some(n) { peak.count = max(n, peak.count else n) }
+}
 
 fn describe(record: Record, sources: [Source]) -> Text {
   count = if record.count is some(n) { "{n}" } else { "deleted" }
@@ -28,19 +36,41 @@ fn main() {
   }
 
   Console.print("In stock now:")
-  for merged in tournament.keep_newest(lists, by_part, record => record.count is none) {
+  for merged in tournament.keep_newest(lists, by_part, is_deleted) {
     Console.print(describe(merged.item, [merged.source]))
   }
 
   Console.print("The most that was ever in stock:")
-  peaks = tournament.combine(lists, by_part, (edit peak, next) => {
-    if next.count is some(n) { peak.count = max(n, peak.count else n) }
-  })
-
-  for peak in peaks { Console.print(describe(peak.item, peak.sources)) }
+  for peak in tournament.combine(lists, by_part, keep_peak) {
+    Console.print(describe(peak.item, peak.sources))
+  }
 
   Console.print("With a list that isn't sorted:")
   _ = tournament.keep_all([lists[0], lists[2].reversed()], by_part) catch unsorted {
     Console.print("  {unsorted}")
   }
+
+  show_reads(lists)
+}
+
+fn show_reads(lists: [List<Record>]) {
+  prepared = tournament.prepare(lists, by_part)
+  nut = Record { part: "nut", count: none }  // In a bound, only the part counts.
+
+  var records = prepared.keep_all(:included(nut), :open), number = 0
+  loop {
+    page = records.next(page_size)
+    number += 1
+    Console.print("Every record from nut on, page {number}:")
+    for merged in page { Console.print(describe(merged.item, [merged.source])) }
+    if page.size < page_size { break }
+  }
+
+  Console.print("The first part after nut that's in stock:")
+  var stock = prepared.keep_newest(:excluded(nut), :open, is_deleted)
+  for merged in stock.next(1) { Console.print(describe(merged.item, [merged.source])) }
+
+  Console.print("The most nuts that were ever in stock:")
+  var peaks = prepared.combine(:included(nut), :included(nut))
+  for peak in peaks.next(1, keep_peak) { Console.print(describe(peak.item, peak.sources)) }
 }

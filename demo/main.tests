@@ -1,6 +1,6 @@
 import system { FakeLog, FakeStdout }
 
-test "the demo shows each way to merge" {
+test "the demo shows each way to merge and to read" {
   var stdout = FakeStdout.new()
   code = with Console = edit stdout, Log = FakeLog.new() { main() }
   expect code == 0
@@ -21,6 +21,16 @@ test "the demo shows each way to merge" {
       washer 70, from wednesday[1]
     With a list that isn't sorted:
       list 1 is out of order at position 1
+    Every record from nut on, page 1:
+      nut 15, from monday[1]
+      nut deleted, from tuesday[1]
+      nut 8, from wednesday[0]
+    Every record from nut on, page 2:
+      washer 70, from wednesday[1]
+    The first part after nut that's in stock:
+      washer 70, from wednesday[1]
+    The most nuts that were ever in stock:
+      nut 15, from monday[1], tuesday[1], wednesday[0]
 
     """
 }
