@@ -15,7 +15,7 @@ const prefetch_distance = 8
 pub type Bracket<T> {
   pub readonly lists: [List<T>],
   // The position of each list's front item, or the list's size once it has run out.
-  fronts: List<Size>,
+  pub readonly fronts: List<Size>,
   // The list that won at each node. Node 0 isn't used.
   winners: List<Size>,
   // Sees every item that's popped.
@@ -133,9 +133,23 @@ pub fn Bracket.pop(edit self, before: fn(T, T) -> Bool) -> Source? {
 
 // The same as `pop`, but also drops the rest of that item's list.
 pub fn Bracket.pop_last(edit self, before: fn(T, T) -> Bool) -> Source? {
+  spec was_ready = (old self).is_ready(before)
+
+  claim identical(@lists, old @lists)
+  claim if was_ready { @is_ready(before) and result == (old self).peek() }
+  claim if was_ready and result is some(popped) {
+    @left_count() < (old self).left_count() and every other: Source {
+      @is_left(other) == ((old self).is_left(other) and other.list != popped.list)
+    }
+  }
+
   source = try @peek()
   if @ties.admit(item_at(@lists, source), before) is some(misuse) { report(misuse) }
   @fronts[source.list] = @lists[source.list].size
+  proof if was_ready {
+    only_its_path_changes(@lists, old @fronts, @fronts, @winners, source.list, before)
+  }
+
   replay(@lists, @fronts, edit @winners, source.list, before)
   source
 }

@@ -3,9 +3,9 @@
 // A list counts as having run out when it has no more in the range. If what's beyond went on
 // competing, a NaN there could beat the other lists' items, and end the read too soon.
 
-import ./bracket { Bracket }
-import ./range { Bound, Checked }
-import ./source { Source, item_at }
+import ./bracket { Bracket, peek_is_first }
+import ./range { Bound, Checked, is_within }
+import ./source { Source, are_sorted, is_in, is_valid_order, item_at, precedes }
 
 pub type Cursor<T> {
   // This is borrowed, since a copy of the comparison would copy the arguments stored with it.
@@ -15,13 +15,59 @@ pub type Cursor<T> {
   ends: List<Size>,
 }
 
+// As for a bracket, the claims here have this as a condition.
+pub spec fn Cursor.is_ready(self) -> Bool {
+  @checked.is_ready()
+    and identical(@bracket.lists, @checked.lists)
+    and @bracket.is_ready(@checked.before)
+    and @ends.size == @bracket.fronts.size == @checked.lists.size
+    and every list, items in @checked.lists {
+      @ends[list] <= items.size
+        and (@bracket.fronts[list] < @ends[list] or @bracket.fronts[list] >= items.size)
+    }
+}
+
+// Whether the range has an item here that hasn't been popped yet.
+pub spec fn Cursor.is_left(self, source: Source) -> Bool {
+  @bracket.is_left(source) and source.list < @ends.size and source.position < @ends[source.list]
+}
+
+pub spec fn Cursor.has_run_out(self) -> Bool {
+  every source: Source { not @is_left(source) }
+}
+
+// This falls with each item that's popped.
+pub spec fn Cursor.most_left(self) -> Int { @bracket.left_count() }
+
+// Whether a stable sort puts this item ahead of all that are left.
+pub spec fn Cursor.has_passed(self, source: Source) -> Bool {
+  every other: Source {
+    if @is_left(other) { precedes(@checked.lists, source, other, @checked.before) }
+  }
+}
+
 pub fn Cursor.new(checked: Checked<T>, start: Bound<T>, end: Bound<T>) -> Cursor<T> {
   from checked
+  claim identical(result.checked, checked)
+  claim if checked.is_ready() { result.is_ready() }
+  claim if checked.is_ready() and is_valid_order(checked.before) {
+    every source: Source {
+      result.is_left(source)
+        == (is_in(checked.lists, source)
+          and is_within(checked.lists[source.list][source.position], start, end, checked.before))
+    }
+  }
 
   starts = checked.starts(start)
   ends = checked.ends(end)
   var fronts = List<Size>()
   for list, items in checked.lists {
+    invariant fronts.size == list
+    invariant every done in 0..list {
+      fronts[done]
+        == if starts[done] < ends[done] { starts[done] } else { checked.lists[done].size }
+    }
+
     fronts.push(if starts[list] < ends[list] { starts[list] } else { items.size })
   }
 
@@ -30,6 +76,28 @@ pub fn Cursor.new(checked: Checked<T>, start: Bound<T>, end: Bound<T>) -> Cursor
 
 // Returns where the next item is and moves past it, or returns none if the range has run out.
 pub fn Cursor.pop(edit self) -> Source? {
+  spec was_ready = (old self).is_ready()
+
+  claim identical(@checked, old @checked)
+  claim if was_ready { @is_ready() and result == (old @bracket).peek() }
+  claim if was_ready {
+    every other: Source {
+      @is_left(other) == ((old self).is_left(other) and result != other)
+    }
+  }
+
+  claim if was_ready {
+    match result {
+      some(popped) => (old self).is_left(popped) and @most_left() < (old self).most_left()
+      none => @has_run_out() and @most_left() == (old self).most_left()
+    }
+  }
+
+  claim if was_ready and result is some(popped) and is_valid_order(@checked.before) {
+    @has_passed(popped)
+  }
+
+  proof if was_ready { peek_is_first(@bracket, @checked.before) }
   next = try @bracket.peek()
   if next.position + 1 < @ends[next.list] {
     @bracket.pop(@checked.before)

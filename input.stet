@@ -22,6 +22,7 @@ pub fn check_sorted<T>(lists: [List<T>], before: fn(T, T) -> Bool) -> ignorable 
   claim succeeds == are_sorted(lists, before)
   claim if fails Unsorted(fault) { is_first_fault(lists, fault, before) }
   claim if succeeds { shows_no_misuse(lists, before) }
+  claim if succeeds { is_pair_for(result, lists, before) }
 
   for list, items in lists {
     if items.first() is some(item) { check_strict(item, before) }
@@ -58,6 +59,7 @@ fn check_placed<T>(item: T, lower: T, higher: T, before: fn(T, T) -> Bool) {
 // Any two keys that differ will show it, so every item is tried against the same two.
 fn check_comparable<T>(lists: [List<T>], before: fn(T, T) -> Bool) -> OrderedPair? {
   claim if shows_a_difference(lists, before) { have_places(lists, before) }
+  claim is_pair_for(result, lists, before)
 
   (low, high) = try find_ordered_pair(lists, before)
   lower = item_at(lists, low)
@@ -75,10 +77,7 @@ fn check_comparable<T>(lists: [List<T>], before: fn(T, T) -> Bool) -> OrderedPai
 // every pair would take too long, so each item meets the very first one and, since that may be the
 // NaN, the previous one.
 fn find_ordered_pair<T>(lists: [List<T>], before: fn(T, T) -> Bool) -> OrderedPair? {
-  claim match result {
-    some((low, high)) => is_before(lists, low, high, before)
-    none => not shows_a_difference(lists, before)
-  }
+  claim is_pair_for(result, lists, before)
 
   first = Source { list: try lists.find_where(items => not items.is_empty()), position: 0 }
   var previous = first
@@ -119,6 +118,14 @@ pub spec fn is_first_fault<T>(lists: [List<T>], fault: Unsorted, before: fn(T, T
     and before(lists[fault.list][fault.position], lists[fault.list][fault.position - 1])
     and is_in_order(lists[fault.list][..fault.position], before)
     and every list in 0..fault.list { is_in_order(lists[list], before) }
+}
+
+// Whether these are two of the lists' items in order, or none if no keys are seen to differ.
+pub spec fn is_pair_for<T>(pair: OrderedPair?, lists: [List<T>], before: fn(T, T) -> Bool) -> Bool {
+  match pair {
+    some((low, high)) => is_before(lists, low, high, before)
+    none => not shows_a_difference(lists, before)
+  }
 }
 
 // Whether the comparison puts no list's first item before itself, and if some keys are seen to

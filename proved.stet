@@ -3,12 +3,14 @@
 // A generic function is proved for the types and functions that it's given, so these calls give
 // each merge a record that's compared by one of its fields.
 
-part proofs/floats, proofs/misuse
+part proofs/floats, proofs/misuse, proofs/pieces
 
+import ./cursor { Cursor }
 import ./input { shows_a_difference }
 import ./source { Source, have_equal_keys, is_in, is_newest, is_older, is_valid_order }
 import ./tournament {
-  Combined, Merged, folded, has_true_sources, is_grouped_by_key, times_listed, times_in,
+  Bound, Combined, KeepAllRead, Merged, folded, has_true_sources, is_full, is_grouped_by_key,
+  is_piece, is_stably_sorted, times_listed, times_in,
 }
 
 pub data Entry { key: Int, value: Int, is_deletion: Bool }

@@ -1,6 +1,7 @@
 // Finds where a range of keys starts and ends in lists that have been checked.
 
-import ./input { OrderedPair, Unsorted, check_key, check_sorted }
+import ./input { OrderedPair, Unsorted, check_key, check_sorted, is_pair_for }
+import ./source { Source, are_sorted, can_merge, is_in, is_in_order, is_valid_order }
 import ./ties { bridges, report }
 
 // One end of a range. Only the item's key counts, and it needn't be in any list.
@@ -14,6 +15,10 @@ pub type Checked<T> {
   pair: OrderedPair?,
 }
 
+pub spec fn Checked.is_ready(self) -> Bool {
+  are_sorted(@lists, @before) and is_pair_for(@pair, @lists, @before)
+}
+
 pub fn Checked.new(lists: [List<T>], take before: fn(T, T) -> Bool) -> Checked<T> fails Unsorted {
   pair = check_sorted(lists, before)
   Checked { lists, before, pair }
@@ -21,6 +26,13 @@ pub fn Checked.new(lists: [List<T>], take before: fn(T, T) -> Bool) -> Checked<T
 
 // For each list, the position of its first item that isn't ahead of the range.
 pub fn Checked.starts(self, start: Bound<T>) -> List<Size> {
+  claim result.size == @lists.size
+  claim if can_merge(@lists, @before) {
+    every list, items in @lists {
+      every position, item in items { (position >= result[list]) == is_from(item, start, @before) }
+    }
+  }
+
   match start {
     :included(key) => @find(key).map(span => span.start)
     :excluded(key) => @find(key).map(span => span.end)
@@ -30,6 +42,14 @@ pub fn Checked.starts(self, start: Bound<T>) -> List<Size> {
 
 // For each list, the position of its first item that's beyond the range.
 pub fn Checked.ends(self, end: Bound<T>) -> List<Size> {
+  claim result.size == @lists.size
+  claim every list, items in @lists { result[list] <= items.size }
+  claim if can_merge(@lists, @before) {
+    every list, items in @lists {
+      every position, item in items { (position < result[list]) == is_up_to(item, end, @before) }
+    }
+  }
+
   match end {
     :included(key) => @find(key).map(span => span.end)
     :excluded(key) => @find(key).map(span => span.start)
@@ -42,9 +62,15 @@ data Span { start: Size, end: Size }
 
 // Finds a bound in each list, and panics if it's seen to be a NaN.
 fn Checked.find(self, key: T) -> List<Span> {
+  claim result.size == @lists.size
+  claim every list, items in @lists { is_span_of(result[list], key, items, @before) }
+
   check_key(key, @lists, @pair, @before)
   var spans = List<Span>(), earlier: read T? = none
-  for items in @lists {
+  for list, items in @lists {
+    invariant spans.size == list
+    invariant every done in 0..list { is_span_of(spans[done], key, @lists[done], @before) }
+
     span = find_ties(items, key, @before)
 
     // `check_key` misses a key such as (sensor, NaN), but not all that tie with it will be equal.
@@ -62,15 +88,68 @@ fn Checked.find(self, key: T) -> List<Span> {
 }
 
 fn find_ties<T>(items: [T], key: T, before: fn(T, T) -> Bool) -> Span {
+  claim is_span_of(result, key, items, before)
+
+  proof sorted_pairwise(items, before)
   start = items.partition_point(item => before(item, key))
 
   // Few items tie as a rule, so doubling a step from there is cheaper than a second full search.
   rest = items[start..]
   var reach = 0
-  while reach < rest.size and not before(key, rest[reach]) { reach = 2 * reach + 1 }
+  while reach < rest.size and not before(key, rest[reach]) {
+    decreases rest.size - reach
+
+    reach = 2 * reach + 1
+  }
+
   end = start + rest.first_items(reach).partition_point(item => not before(key, item))
 
   // A NaN among lower keys can stop the first search too soon, and they mustn't pass for ties.
   if start < end and before(items[end - 1], key) { return Span { start: end, end } }
   Span { start, end }
+}
+
+// The claims are written in these terms.
+
+pub spec fn is_within<T>(
+  item: T,
+  start: Bound<T>,
+  end: Bound<T>,
+  before: fn(T, T) -> Bool,
+) -> Bool {
+  is_from(item, start, before) and is_up_to(item, end, before)
+}
+
+spec fn is_from<T>(item: T, start: Bound<T>, before: fn(T, T) -> Bool) -> Bool {
+  match start {
+    :included(key) => not before(item, key)
+    :excluded(key) => before(key, item)
+    :open => true
+  }
+}
+
+spec fn is_up_to<T>(item: T, end: Bound<T>, before: fn(T, T) -> Bool) -> Bool {
+  match end {
+    :included(key) => not before(key, item)
+    :excluded(key) => before(item, key)
+    :open => true
+  }
+}
+
+spec fn is_span_of<T>(span: Span, key: T, items: [T], before: fn(T, T) -> Bool) -> Bool {
+  span.start <= span.end <= items.size
+    and if is_valid_order(before) and is_in_order(items, before) {
+      every position, item in items {
+        (position < span.start) == before(item, key) and (position >= span.end) == before(key, item)
+      }
+    }
+}
+
+// If neighbors are in order, so are any two.
+proof fn sorted_pairwise<T>(items: [T], before: fn(T, T) -> Bool) {
+  claim if is_valid_order(before) and is_in_order(items, before) {
+    every late in 0..items.size {
+      every early in 0..late { not before(items[late], items[early]) }
+    }
+  }
 }

@@ -17,10 +17,17 @@ pub type Prepared<T> { checked: Checked<T> }
 //
 // The comparison is kept for the reads, so it has to be a named function and not a closure.
 pub fn prepare<T>(lists: [List<T>], take before: fn(T, T) -> Bool) -> Prepared<T> fails Unsorted {
+  // Exactly the unsorted inputs are refused, each with its first fault.
+  claim (fails Unsorted) == not are_sorted(lists, before)
+  claim if fails Unsorted(fault) { is_first_fault(lists, fault, before) }
+
+  // Nothing is prepared with `<=`, or with a NaN that the other keys give away.
+  claim if succeeds { shows_no_misuse(lists, before) }
+
   Prepared { checked: Checked.new(lists, before) }
 }
 
-pub type KeepAllRead<T> { cursor: Cursor<T> }
+pub type KeepAllRead<T> { internal readonly cursor: Cursor<T> }
 
 // Starts a read of what `keep_all` gives for the keys from `start` to `end`.
 pub fn Prepared.keep_all(self, start: Bound<T>, end: Bound<T>) -> KeepAllRead<T> {
@@ -33,8 +40,18 @@ pub fn Prepared.keep_all(self, start: Bound<T>, end: Bound<T>) -> KeepAllRead<T>
 pub fn KeepAllRead.next<T: Copy>(edit self, count: Int) -> List<Merged<T>> {
   require count >= 0
 
+  spec was = old @cursor
+
+  claim identical(@cursor.checked, was.checked)
+  claim if was.is_ready() { is_piece(result, was, @cursor, _ => true) }
+  claim if was.is_ready() { is_full(result.size, count, @cursor.has_run_out()) }
+
   var piece = List<Merged<T>>()
   while piece.size < count and @cursor.pop() is some(source) {
+    decreases count - piece.size
+    invariant identical(@cursor.checked, was.checked) and piece.size <= count
+    invariant if was.is_ready() { is_piece(piece, was, @cursor, _ => true) }
+
     piece.push(Merged { item: item_at(@cursor.checked.lists, source), source })
   }
 
@@ -131,4 +148,31 @@ fn fold<T: Copy, E>(
   for source in sources[1..] { add(edit item, item_at(lists, source)) }
   if sources.size > 1 and (before(item, oldest) or before(oldest, item)) { key_was_changed() }
   item
+}
+
+// The claims above are written in these terms.
+
+internal spec fn is_full(size: Int, asked_for: Int, has_run_out: Bool) -> Bool {
+  size == asked_for or (size < asked_for and has_run_out)
+}
+
+// Whether these are the wanted ones of the entries that a cursor has passed since it was `was`:
+// each once, with its true source, in order, and ahead of all that are left.
+internal spec fn is_piece<T>(
+  piece: [Merged<T>],
+  was: Cursor<T>,
+  now: Cursor<T>,
+  is_wanted: fn(Source) -> Bool,
+) -> Bool {
+  now.is_ready()
+    and has_true_sources(piece, was.checked.lists)
+    and (every source: Source { was.is_left(source) or not now.is_left(source) })
+    and if is_valid_order(was.checked.before) {
+      is_stably_sorted(piece, was.checked.lists, was.checked.before)
+        and (every each in piece { now.has_passed(each.source) })
+        and every source: Source {
+          times_in(piece, source)
+            == Int(is_wanted(source) and was.is_left(source) and not now.is_left(source))
+        }
+    }
 }

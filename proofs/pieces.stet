@@ -1,0 +1,119 @@
+// However a read is cut into pieces, together they're the whole merge's results for its range.
+
+part of proved
+
+fn is_in_range(key: Int, start: Bound<Entry>, end: Bound<Entry>) -> Bool {
+  has_started = match start {
+    :included(bound) => key >= bound.key
+    :excluded(bound) => key > bound.key
+    :open => true
+  }
+
+  has_started and match end {
+    :included(bound) => key <= bound.key
+    :excluded(bound) => key < bound.key
+    :open => true
+  }
+}
+
+// What a read gave in pieces of the chosen sizes, and then in one more of the largest size.
+pub data Outcome<R> { pieces: List<R>, rest: List<R> }
+
+// Whether the pieces have as many results as were asked for, unless the range ran out. If that's so
+// for every list of sizes, then it's so for each piece.
+spec fn are_full<R>(outcome: Outcome<R>, sizes: [Size]) -> Bool {
+  outcome.pieces.size == min(sizes.sum(), outcome.pieces.size + outcome.rest.size)
+}
+
+pub fn keep_all_in_pieces(
+  lists: [List<Entry>],
+  start: Bound<Entry>,
+  end: Bound<Entry>,
+  sizes: [Size],
+) -> Outcome<Merged<Entry>> {
+  claim terminates
+  claim succeeds == is_sorted_by_key(lists)
+  claim if succeeds { are_full(result, sizes) }
+  claim if succeeds and tournament.keep_all(lists, by_key) succeeds {
+    result.pieces + result.rest
+      == tournament.keep_all(lists, by_key).filter(each => is_in_range(each.item.key, start, end))
+  } by {
+    is_the_range(result.pieces + result.rest, tournament.keep_all(lists, by_key), lists, start, end)
+  }
+
+  prepared = tournament.prepare(lists, by_key)
+  var reading = prepared.keep_all(start, end), pieces = List<Merged<Entry>>()
+  spec at_first = reading.cursor
+  for done, size in sizes {
+    invariant identical(reading.cursor.checked, at_first.checked)
+    invariant is_piece(pieces, at_first, reading.cursor, _ => true)
+    invariant is_full(pieces.size, sizes[..done].sum(), reading.cursor.has_run_out())
+
+    pieces.append(reading.next(size))
+  }
+
+  rest = reading.next(Int.max_value())
+  prove is_piece(pieces + rest, at_first, reading.cursor, _ => true)
+  prove if pieces.size < sizes.sum() { rest.is_empty() } by {
+    prove every each in rest { times_in(rest, each.source) > 0 }
+  }
+
+  Outcome { pieces, rest }
+}
+
+// No read panics: it starts out sound, and a request on a sound read leaves it so.
+spec fn is_sound(cursor: Cursor<Entry>) -> Bool {
+  cursor.is_ready() and is_valid_order(cursor.checked.before)
+}
+
+pub fn start_keep_all(lists: [List<Entry>], start: Bound<Entry>, end: Bound<Entry>) {
+  claim never panics
+
+  prepared = tournament.prepare(lists, by_key)
+  reading = prepared.keep_all(start, end)
+  prove is_sound(reading.cursor)
+}
+
+pub fn next_of_all(edit reading: KeepAllRead<Entry>, size: Size) {
+  proved require is_sound(reading.cursor)
+  claim never panics
+  claim is_sound(reading.cursor)
+
+  _ = reading.next(size)
+}
+
+// Two lists are equal if they're in order of key and then age, and have the same sources.
+proof fn is_the_range(
+  joined: [Merged<Entry>],
+  whole: [Merged<Entry>],
+  lists: [List<Entry>],
+  start: Bound<Entry>,
+  end: Bound<Entry>,
+) {
+  require has_true_sources(joined, lists), is_stably_sorted(joined, lists, by_key)
+  require has_true_sources(whole, lists), is_stably_sorted(whole, lists, by_key)
+  require every source: Source {
+    (times_in(joined, source) > 0)
+      == (times_in(whole, source) > 0
+        and is_in(lists, source)
+        and is_in_range(lists[source.list][source.position].key, start, end))
+  }
+
+  claim joined == whole.filter(each => is_in_range(each.item.key, start, end))
+
+  expected = whole.filter(each => is_in_range(each.item.key, start, end))
+  prove joined.strictly_sorted(by_key_and_age)
+  prove whole.strictly_sorted(by_key_and_age)
+  prove expected.strictly_sorted(by_key_and_age)
+  prove every each in joined { expected.has(each) } by {
+    prove times_in(joined, each.source) > 0
+    prove whole.has(each)
+  }
+
+  prove every each in expected { joined.has(each) } by {
+    prove times_in(whole, each.source) > 0
+    prove times_in(joined, each.source) > 0
+  }
+
+  same_members_sorted(joined, expected, by_key_and_age)
+}
