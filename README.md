@@ -19,7 +19,7 @@ fn main() {
   }
 }
 ```
-That prints `b is from list 1, position 1`. demo/main.stet shows all three merges.
+That prints `b is from list 1, position 1`. demo/main.stet shows all three merges, and reads of a range.
 
 | Call | Equal keys are | Each result has |
 |-|-|-|
@@ -36,8 +36,46 @@ That prints `b is from list 1, position 1`. demo/main.stet shows all three merge
 - **If you merge only some of your files,** the markers still have to hide entries in the older ones. Pass `_ => false` for `is_deletion`, which keeps the markers that win.
 - The lists are only read, and the result holds copies of their items.
 
+## Reading a range, a piece at a time
+To get one key, or the next hundred from some key on, check the lists once with `prepare`. Then each read costs a search in each list, and one replay for each entry that it passes.
+
+```stet
+import local/tournament
+
+data Row { key: Text, value: Int? }
+
+fn by_key(a: Row, b: Row) -> Bool { a.key < b.key }
+fn is_marker(row: Row) -> Bool { row.value is none }
+
+fn print_pages(lists: [List<Row>], first_key: Str) {
+  prepared = tournament.prepare(lists, by_key)  // Keep this for any number of reads.
+  var rows = prepared.keep_newest(:included(Row { key: first_key, value: none }), :open, is_marker)
+  loop {
+    page = rows.next(100)
+    Console.print(page.map(row => row.item.key).join(" "))
+    if page.size < 100 { break }  // A short piece means the end.
+  }
+}
+```
+
+| Start a read with | Ask for a piece with |
+|-|-|
+| `prepared.keep_all(start, end)` | `next(count)` |
+| `prepared.combine(start, end)` | `next(count, add)` |
+| `prepared.keep_newest(start, end, is_deletion)` | `next(count)` |
+
+- However a read is cut into pieces, together they're the whole merge's results for the keys in its range. Positions count from the start of the whole list.
+- `prepare` makes the checks that a merge makes before its first item, and fails or panics as a merge would. It borrows the lists, so they can't change while it's in use, and a read borrows it.
+- `before` and `is_deletion` are kept, so **they have to be named functions** and not closures. To give one more arguments, write `by_column(_, _, 2)`. `add` can be any closure, as for the whole merge.
+- Each end is `:included(item)`, `:excluded(item)` or `:open`. Only the item's key counts, and it needn't be in any list. With falling keys the start is the larger, and a start after the end gives no results.
+- A piece has exactly `count` results unless the range runs out, and later pieces are empty. `count` is any Int from 0 up, and `Int.max_value()` gives the rest. Hidden entries and deleted keys don't count, and only `keep_all` may split a key between pieces.
+- `add` is only called for the keys of the piece that's asked for. If it fails, so does that request, and the read stays where it was. A smaller piece then gives the results ahead of the failing key, and calls `add` for them again.
+- **With a plain `<` on floats, a read may miss a NaN that the whole merge would catch.** A NaN bound panics wherever `prepare` would for such a key, and a read checks the entries that it passes as a merge does, so a panic may come after some pieces. But a NaN in the last part of a key or a bound, as in (sensor, NaN), may go unseen by a read that takes only some of the keys that it ties with. Such a key also ties with any bound for its sensor, and can mislead the search, so the read may get too many or too few of that sensor's entries. Give NaN a place in the order, as above.
+
 ## Speed
 bench/main.stet merges 500 lists of 10,000 items. On one machine, each merge took about 0.5 s with numbers as keys, and 1.3 s with text. Joining the lists and sorting them took 0.27 s and 1.8 s, so for plain numbers a sort is quicker. Besides the result, a merge keeps three numbers for each list, and one for each entry that has the current key.
+
+On a slower machine, where a merge took 0.75 s and 2.3 s, preparing those lists took 0.02 s and 0.12 s. Starting a read and taking 100 results then took 0.13 ms and 0.5 ms, and reading everything in pieces of one took 0.9 s and 2.6 s. A read keeps one more number for each list. One that combines also keeps a copy of its last item, and after a failure, the sources of the keys that it hasn't handed out.
 
 ## What's proved
 The merges are generic, and a proof is checked for particular items and functions, which proved.stet and proofs/ supply. For your own, put a claim on the function that calls the merge, as slow/importer.sh does. With text keys, `never panics` for `combine` takes `stet prove --thorough`.
