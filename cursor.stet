@@ -5,7 +5,10 @@
 
 import ./bracket { Bracket, peek_is_first }
 import ./range { Bound, Checked, is_within }
-import ./source { Source, are_sorted, is_in, is_valid_order, item_at, precedes }
+import ./source {
+  Source, have_equal_keys, is_newest, is_older, are_sorted, is_in, is_valid_order, item_at,
+  precedes,
+}
 
 pub type Cursor<T> {
   // This is borrowed, since a copy of the comparison would copy the arguments stored with it.
@@ -46,6 +49,28 @@ pub spec fn Cursor.has_passed(self, source: Source) -> Bool {
   }
 }
 
+// Whether this item's key comes strictly before those of all that are left.
+pub spec fn Cursor.has_passed_key(self, item: T) -> Bool {
+  every other: Source {
+    if @is_left(other) {
+      @checked.before(item, @checked.lists[other.list][other.position])
+    }
+  }
+}
+
+// Whether every newer entry for a key is left, if an older one is.
+pub spec fn Cursor.has_newer_entries(self) -> Bool {
+  every source: Source {
+    every other: Source {
+      if @is_left(source)
+          and is_older(source, other)
+          and have_equal_keys(@checked.lists, source, other, @checked.before) {
+        @is_left(other)
+      }
+    }
+  }
+}
+
 pub fn Cursor.new(checked: Checked<T>, start: Bound<T>, end: Bound<T>) -> Cursor<T> {
   from checked
   claim identical(result.checked, checked)
@@ -57,6 +82,8 @@ pub fn Cursor.new(checked: Checked<T>, start: Bound<T>, end: Bound<T>) -> Cursor
           and is_within(checked.lists[source.list][source.position], start, end, checked.before))
     }
   }
+
+  claim if checked.is_ready() and is_valid_order(checked.before) { result.has_newer_entries() }
 
   starts = checked.starts(start)
   ends = checked.ends(end)
@@ -117,5 +144,9 @@ pub fn Cursor.pop_key(edit self) -> List<Source>? {
 
 // Whether the range's next item has the same key as one that was already popped.
 pub fn Cursor.next_ties_with(self, popped: T) -> Bool {
+  claim if @is_ready() and is_valid_order(@checked.before) { result == not @has_passed_key(popped) }
+
+  proof if @is_ready() { peek_is_first(@bracket, @checked.before) }
+  prove if @is_ready() and @bracket.peek() is some(next) { @is_left(next) }
   @bracket.next_ties_with(popped, @checked.before)
 }

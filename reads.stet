@@ -58,7 +58,10 @@ pub fn KeepAllRead.next<T: Copy>(edit self, count: Int) -> List<Merged<T>> {
   piece
 }
 
-pub type KeepNewestRead<T> { cursor: Cursor<T>, is_deletion: fn(T) -> Bool }
+pub type KeepNewestRead<T> {
+  internal readonly cursor: Cursor<T>,
+  internal readonly is_deletion: fn(T) -> Bool,
+}
 
 // Starts a read of what `keep_newest` gives for the keys from `start` to `end`. `is_deletion` is
 // kept for all its pieces, so it has to be a named function.
@@ -77,10 +80,30 @@ pub fn Prepared.keep_newest(
 pub fn KeepNewestRead.next<T: Copy>(edit self, count: Int) -> List<Merged<T>> {
   require count >= 0
 
+  spec was = old @cursor
+  spec was_sound = was.is_ready() and is_valid_order(was.checked.before) and was.has_newer_entries()
+
+  claim identical(@cursor.checked, was.checked) and identical(@is_deletion, old @is_deletion)
+  claim if was.is_ready() {
+    @cursor.is_ready() and is_full(result.size, count, @cursor.has_run_out())
+  }
+
+  claim if was_sound { @has_given(result, was) and @cursor.has_newer_entries() }
+
   var piece = List<Merged<T>>()
   while piece.size < count and @cursor.pop() is some(source) {
+    decreases @cursor.most_left()
+    invariant identical(@cursor.checked, was.checked) and piece.size <= count
+    invariant if was.is_ready() { @cursor.is_ready() }
+    invariant if was_sound { @cursor.has_newer_entries() }
+    invariant if was_sound { @has_given(piece, was) }
+
     item = item_at(@cursor.checked.lists, source)
     is_hidden = @cursor.next_ties_with(item)
+    prove if was_sound {
+      is_hidden != is_newest(was.checked.lists, source, was.checked.before)
+    }
+
     if not is_hidden and not @is_deletion(item) { piece.push(Merged { item, source }) }
   }
 
@@ -175,4 +198,14 @@ internal spec fn is_piece<T>(
             == Int(is_wanted(source) and was.is_left(source) and not now.is_left(source))
         }
     }
+}
+
+// The same, for the entries that are their keys' newest and aren't markers.
+internal spec fn KeepNewestRead.has_given(self, piece: [Merged<T>], was: Cursor<T>) -> Bool {
+  is_piece(
+    piece,
+    was,
+    @cursor,
+    source => survives(was.checked.lists, source, was.checked.before, @is_deletion),
+  )
 }

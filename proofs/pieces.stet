@@ -61,20 +61,75 @@ pub fn keep_all_in_pieces(
   Outcome { pieces, rest }
 }
 
+fn is_marker(entry: Entry) -> Bool { entry.is_deletion }
+
+pub fn keep_newest_in_pieces(
+  lists: [List<Entry>],
+  start: Bound<Entry>,
+  end: Bound<Entry>,
+  sizes: [Size],
+) -> Outcome<Merged<Entry>> {
+  claim succeeds == is_sorted_by_key(lists)
+  claim if succeeds { are_full(result, sizes) }
+  claim if succeeds and tournament.keep_newest(lists, by_key, is_marker) succeeds {
+    result.pieces + result.rest == tournament.keep_newest(lists, by_key, is_marker)
+      .filter(each => is_in_range(each.item.key, start, end))
+  } by {
+    is_the_range(
+      result.pieces + result.rest,
+      tournament.keep_newest(lists, by_key, is_marker),
+      lists,
+      start,
+      end,
+    )
+  }
+
+  prepared = tournament.prepare(lists, by_key)
+  var reading = prepared.keep_newest(start, end, is_marker), pieces = List<Merged<Entry>>()
+  spec at_first = reading.cursor
+  for done, size in sizes {
+    invariant identical(reading.cursor.checked, at_first.checked)
+    invariant reading.has_given(pieces, at_first) and reading.cursor.has_newer_entries()
+    invariant is_full(pieces.size, sizes[..done].sum(), reading.cursor.has_run_out())
+
+    pieces.append(reading.next(size))
+  }
+
+  rest = reading.next(Int.max_value())
+  prove reading.has_given(pieces + rest, at_first)
+  prove if pieces.size < sizes.sum() { rest.is_empty() } by {
+    prove every each in rest { times_in(rest, each.source) > 0 }
+  }
+
+  Outcome { pieces, rest }
+}
+
 // No read panics: it starts out sound, and a request on a sound read leaves it so.
 spec fn is_sound(cursor: Cursor<Entry>) -> Bool {
   cursor.is_ready() and is_valid_order(cursor.checked.before)
 }
 
-pub fn start_keep_all(lists: [List<Entry>], start: Bound<Entry>, end: Bound<Entry>) {
+pub fn start_reads(lists: [List<Entry>], start: Bound<Entry>, end: Bound<Entry>) {
   claim never panics
 
   prepared = tournament.prepare(lists, by_key)
-  reading = prepared.keep_all(start, end)
-  prove is_sound(reading.cursor)
+  expect_sound(prepared.keep_all(start, end).cursor)
+  expect_sound(prepared.keep_newest(start, end, is_marker).cursor)
+}
+
+fn expect_sound(cursor: Cursor<Entry>) {
+  proved require is_sound(cursor)
 }
 
 pub fn next_of_all(edit reading: KeepAllRead<Entry>, size: Size) {
+  proved require is_sound(reading.cursor)
+  claim never panics
+  claim is_sound(reading.cursor)
+
+  _ = reading.next(size)
+}
+
+pub fn next_of_newest(edit reading: KeepNewestRead<Entry>, size: Size) {
   proved require is_sound(reading.cursor)
   claim never panics
   claim is_sound(reading.cursor)
