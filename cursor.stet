@@ -6,7 +6,7 @@
 import ./bracket { Bracket, peek_is_first }
 import ./range { Bound, Checked, is_within }
 import ./source {
-  Source, have_equal_keys, is_newest, is_older, are_sorted, is_in, is_valid_order, item_at,
+  Source, have_equal_keys, is_whole_key, is_older, are_sorted, is_in, is_valid_order, item_at,
   precedes,
 }
 
@@ -71,6 +71,17 @@ pub spec fn Cursor.has_newer_entries(self) -> Bool {
   }
 }
 
+// Whether all the entries for a key are left, if any is.
+pub spec fn Cursor.is_between_keys(self) -> Bool {
+  every source: Source {
+    every other: Source {
+      if @is_left(source) and have_equal_keys(@checked.lists, source, other, @checked.before) {
+        @is_left(other)
+      }
+    }
+  }
+}
+
 pub fn Cursor.new(checked: Checked<T>, start: Bound<T>, end: Bound<T>) -> Cursor<T> {
   from checked
   claim identical(result.checked, checked)
@@ -83,7 +94,7 @@ pub fn Cursor.new(checked: Checked<T>, start: Bound<T>, end: Bound<T>) -> Cursor
     }
   }
 
-  claim if checked.is_ready() and is_valid_order(checked.before) { result.has_newer_entries() }
+  claim if checked.is_ready() and is_valid_order(checked.before) { result.is_between_keys() }
 
   starts = checked.starts(start)
   ends = checked.ends(end)
@@ -135,10 +146,49 @@ pub fn Cursor.pop(edit self) -> Source? {
 
 // Pops every entry that has the next key, and returns their sources, oldest first.
 pub fn Cursor.pop_key(edit self) -> List<Source>? {
+  spec was_ready = (old self).is_ready()
+  spec was_sound =
+    was_ready and is_valid_order((old @checked).before) and (old self).is_between_keys()
+
+  claim identical(@checked, old @checked)
+  claim if was_ready { @is_ready() }
+  claim if was_ready {
+    every other: Source {
+      (old self).is_left(other)
+        == (@is_left(other) or (result is some(popped) and popped.has(other)))
+    }
+  }
+
+  claim if was_ready and result is none { @has_run_out() }
+  claim if was_sound { @is_between_keys() }
+  claim if was_sound and result is some(popped) {
+    is_whole_key(popped, @checked.lists, @checked.before)
+      and @has_passed_key(@checked.lists[popped[0].list][popped[0].position])
+  }
+
   first = try @pop()
   oldest = item_at(@checked.lists, first)
   var sources: List<Source> = [first]
-  while @next_ties_with(oldest) and @pop() is some(source) { sources.push(source) }
+  while @next_ties_with(oldest) and @pop() is some(source) {
+    decreases @most_left()
+    invariant identical(@checked, old @checked) and sources.size >= 1 and sources[0] == first
+    invariant if was_ready { @is_ready() }
+    invariant if was_ready {
+      every other: Source {
+        (old self).is_left(other) == (@is_left(other) or sources.has(other))
+      }
+    }
+
+    invariant if was_sound { sources.strictly_sorted(is_older) }
+    invariant if was_sound {
+      every each in sources {
+        have_equal_keys(@checked.lists, first, each, @checked.before) and @has_passed(each)
+      }
+    }
+
+    sources.push(source)
+  }
+
   sources
 }
 

@@ -2,6 +2,8 @@
 //
 // However a read is cut into pieces, together they're the whole merge's results for the keys in its
 // range. A piece has exactly as many results as were asked for, unless the range runs out.
+//
+// The claims here are written in the terms of proofs/reads.stet.
 
 part of tournament
 
@@ -111,7 +113,7 @@ pub fn KeepNewestRead.next<T: Copy>(edit self, count: Int) -> List<Merged<T>> {
 }
 
 pub type CombineRead<T> {
-  cursor: Cursor<T>,
+  internal readonly cursor: Cursor<T>,
   // The sources of each key that the cursor has passed, but that hasn't been handed out. They wait
   // here after a failure, since a copy of the bracket to go back to would cost a look at every
   // list.
@@ -138,10 +140,41 @@ pub fn CombineRead.next<T: Copy, E>(
 ) -> List<Combined<T>> fails E {
   require count >= 0
 
+  spec was = old self
+
+  claim identical(@cursor.checked, was.cursor.checked)
+  claim if was.is_sound() { @is_sound() }
+
+  // A request that fails uses nothing up.
+  claim if was.is_sound() and fails {
+    every source: Source { @is_due(source) == was.is_due(source) }
+  }
+
+  claim if was.is_sound() and succeeds { is_full(result.size, count, @has_run_out()) }
+  claim if was.is_sound() and succeeds { @has_given(result, was) }
+  claim if was.is_sound() and succeeds {
+    every each in result {
+      is_result(each.item, each.sources, @cursor.checked.lists, @cursor.checked.before, add)
+    }
+  }
+
   checked = @cursor.checked
   var items = List<T>()
   while items.size < count {
-    if items.size == @waiting.size { @waiting.push_back(@cursor.pop_key() else break) }
+    decreases count - items.size
+    invariant identical(@cursor.checked, checked) and items.size <= min(count, @waiting.size)
+    invariant if was.is_sound() { @is_sound() }
+    invariant if was.is_sound() {
+      every source: Source { @is_due(source) == was.is_due(source) }
+    }
+
+    invariant if was.is_sound() {
+      every at, item in items {
+        is_result(item, @waiting[at], checked.lists, checked.before, add)
+      }
+    }
+
+    if items.size == @waiting.size and not @queue_next_key() { break }
     item = fold(@waiting[items.size], checked.lists, checked.before, add)
 
     // A key that became NaN still ties with the old one, but has no place beside its neighbors.
@@ -151,9 +184,76 @@ pub fn CombineRead.next<T: Copy, E>(
   }
 
   // Nothing can fail now, so the read moves on.
+  @hand_out(items)
+}
+
+// Moves the cursor's next key to the end of those that are waiting. Returns false if there's none.
+fn CombineRead.queue_next_key(edit self) -> Bool {
+  spec was = old self
+
+  claim identical(@cursor.checked, was.cursor.checked)
+  claim @waiting.size == was.waiting.size + Int(result)
+  claim every at in 0..was.waiting.size { identical(@waiting[at], was.waiting[at]) }
+  claim if was.is_sound() { result or @cursor.has_run_out() }
+  claim if was.is_sound() {
+    every source: Source { @is_due(source) == was.is_due(source) }
+  }
+
+  claim if was.is_sound() { @is_sound() }
+
+  sources = @cursor.pop_key() else return false
+  spec popped = sources
+  @waiting.push_back(sources)
+  prove identical(@waiting[was.waiting.size], popped)
+  prove every at in 0..was.waiting.size { identical(@waiting[at], was.waiting[at]) }
+  prove if was.is_sound() {
+    every source: Source { @is_due(source) == was.is_due(source) }
+  }
+
+  prove if was.is_sound() { was.cursor.is_left(popped[0]) }
+  true
+}
+
+// Gives each item the sources of the key that it was built for, which is then no longer waiting.
+fn CombineRead.hand_out<T: Copy>(edit self, take items: List<T>) -> List<Combined<T>> {
+  spec was = old self
+  spec are_next_keys = was.is_sound() and was.has_waiting(old items)
+
+  claim identical(@cursor, was.cursor) and result.size == (old items).size
+  claim @waiting.size == was.waiting.size - result.size
+  claim every at, each in result {
+    at < was.waiting.size
+      and identical(each.item, (old items)[at])
+      and identical(each.sources, was.waiting[at])
+  }
+
+  claim if are_next_keys { @is_sound() }
+  claim if are_next_keys { @has_given(result, was) }
+
   if items.last() is some(last) { @previous = last }
   var piece = List<Combined<T>>()
-  for item in take items { piece.push(Combined { item, sources: @waiting.remove(0) }) }
+  for at, item in take items {
+    invariant piece.size == at and @waiting.size == was.waiting.size - at
+    invariant every rest in 0..@waiting.size { identical(@waiting[rest], was.waiting[rest + at]) }
+    invariant every done, each in piece {
+      identical(each.item, (old items)[done]) and identical(each.sources, was.waiting[done])
+    }
+
+    piece.push(Combined { item, sources: @waiting.remove(0) })
+  }
+
+  prove every at in piece.size..was.waiting.size {
+    identical(@waiting[at - piece.size], was.waiting[at])
+  }
+
+  prove every source: Source {
+    was.is_due(source) == (@is_due(source) or any each in piece { each.sources.has(source) })
+  }
+
+  prove if are_next_keys {
+    every each in piece { @has_passed_key(each.item) }
+  }
+
   piece
 }
 
@@ -165,47 +265,21 @@ fn fold<T: Copy, E>(
   add: fn(edit T, T) fails E,
 ) -> T fails E {
   from lists, add
+  claim if succeeds { is_fold(result, sources, lists, add) }
+  claim if succeeds and is_valid_order(before) {
+    sources.size >= 1
+      and is_in(lists, sources[0])
+      and are_tied(result, lists[sources[0].list][sources[0].position], before)
+  }
 
   oldest = item_at(lists, sources[0])
   var item = copy oldest
-  for source in sources[1..] { add(edit item, item_at(lists, source)) }
+  for at in 1..sources.size {
+    invariant is_fold(item, sources[..at], lists, add)
+
+    add(edit item, item_at(lists, sources[at]))
+  }
+
   if sources.size > 1 and (before(item, oldest) or before(oldest, item)) { key_was_changed() }
   item
-}
-
-// The claims above are written in these terms.
-
-internal spec fn is_full(size: Int, asked_for: Int, has_run_out: Bool) -> Bool {
-  size == asked_for or (size < asked_for and has_run_out)
-}
-
-// Whether these are the wanted ones of the entries that a cursor has passed since it was `was`:
-// each once, with its true source, in order, and ahead of all that are left.
-internal spec fn is_piece<T>(
-  piece: [Merged<T>],
-  was: Cursor<T>,
-  now: Cursor<T>,
-  is_wanted: fn(Source) -> Bool,
-) -> Bool {
-  now.is_ready()
-    and has_true_sources(piece, was.checked.lists)
-    and (every source: Source { was.is_left(source) or not now.is_left(source) })
-    and if is_valid_order(was.checked.before) {
-      is_stably_sorted(piece, was.checked.lists, was.checked.before)
-        and (every each in piece { now.has_passed(each.source) })
-        and every source: Source {
-          times_in(piece, source)
-            == Int(is_wanted(source) and was.is_left(source) and not now.is_left(source))
-        }
-    }
-}
-
-// The same, for the entries that are their keys' newest and aren't markers.
-internal spec fn KeepNewestRead.has_given(self, piece: [Merged<T>], was: Cursor<T>) -> Bool {
-  is_piece(
-    piece,
-    was,
-    @cursor,
-    source => survives(was.checked.lists, source, was.checked.before, @is_deletion),
-  )
 }

@@ -75,3 +75,23 @@ pub spec fn are_sorted<T>(lists: [List<T>], before: fn(T, T) -> Bool) -> Bool {
 pub spec fn can_merge<T>(lists: [List<T>], before: fn(T, T) -> Bool) -> Bool {
   is_valid_order(before) and are_sorted(lists, before)
 }
+
+// Whether these are all the entries that have some key, and no others, oldest first.
+pub spec fn is_whole_key<T>(sources: [Source], lists: [List<T>], before: fn(T, T) -> Bool) -> Bool {
+  sources.size >= 1
+    and sources.strictly_sorted(is_older)
+    and is_in(lists, sources[0])
+    and every source: Source {
+      sources.has(source) == have_equal_keys(lists, sources[0], source, before)
+    }
+}
+
+// Whether the item's key comes strictly before that of the entry at this source.
+pub spec fn is_ahead_of<T>(
+  item: T,
+  source: Source,
+  lists: [List<T>],
+  before: fn(T, T) -> Bool,
+) -> Bool {
+  is_in(lists, source) and before(item, lists[source.list][source.position])
+}

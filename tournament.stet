@@ -7,14 +7,15 @@
 
 pub module
 
-part reads
+part reads, proofs/reads
 
 import ./bracket { Bracket, peek_is_first }
 import ./cursor { Cursor }
 import ./input { check_sorted, is_first_fault, shows_no_misuse }
 import ./range { Checked }
 import ./source as origin {
-  are_sorted, is_in, is_newest, is_older, is_valid_order, item_at, precedes,
+  are_sorted, is_ahead_of, is_whole_key, is_in, is_newest, is_older, is_valid_order, item_at,
+  precedes,
 }
 
 // A list's number, and a position in that list. Both count from 0.

@@ -104,6 +104,16 @@ pub fn keep_newest_in_pieces(
   Outcome { pieces, rest }
 }
 
+// Any `add` will do, even one that fails or changes the key. A request that fails gives nothing,
+// and the read goes on.
+pub fn combine_any(
+  edit reading: CombineRead<Entry>,
+  size: Size,
+  sums: Map<(Entry, Entry), Entry>,
+) -> List<Combined<Entry>> {
+  reading.next(size, (edit total, next) => total = sums.get((total, next)) else fail Overflow {})
+}
+
 // No read panics: it starts out sound, and a request on a sound read leaves it so.
 spec fn is_sound(cursor: Cursor<Entry>) -> Bool {
   cursor.is_ready() and is_valid_order(cursor.checked.before)
@@ -115,10 +125,15 @@ pub fn start_reads(lists: [List<Entry>], start: Bound<Entry>, end: Bound<Entry>)
   prepared = tournament.prepare(lists, by_key)
   expect_sound(prepared.keep_all(start, end).cursor)
   expect_sound(prepared.keep_newest(start, end, is_marker).cursor)
+  expect_sound_to_combine(prepared.combine(start, end))
 }
 
 fn expect_sound(cursor: Cursor<Entry>) {
   proved require is_sound(cursor)
+}
+
+fn expect_sound_to_combine(reading: CombineRead<Entry>) {
+  proved require reading.is_sound()
 }
 
 pub fn next_of_all(edit reading: KeepAllRead<Entry>, size: Size) {
