@@ -10,7 +10,7 @@ import ./input { shows_a_difference }
 import ./source { Source, have_equal_keys, is_in, is_newest, is_older, is_valid_order }
 import ./tournament {
   Bound, Combined, CombineRead, KeepAllRead, KeepNewestRead, Merged, folded, has_true_sources,
-  is_full, is_grouped_by_key, is_piece, is_stably_sorted, times_listed, times_in,
+  is_fold, is_full, is_grouped_by_key, is_piece, is_stably_sorted, times_listed, times_in,
 }
 
 pub data Entry { key: Int, value: Int, is_deletion: Bool }

@@ -69,6 +69,7 @@ pub fn keep_newest_in_pieces(
   end: Bound<Entry>,
   sizes: [Size],
 ) -> Outcome<Merged<Entry>> {
+  claim terminates
   claim succeeds == is_sorted_by_key(lists)
   claim if succeeds { are_full(result, sizes) }
   claim if succeeds and tournament.keep_newest(lists, by_key, is_marker) succeeds {
@@ -104,17 +105,67 @@ pub fn keep_newest_in_pieces(
   Outcome { pieces, rest }
 }
 
-// Any `add` will do, even one that fails or changes the key. A request that fails gives nothing,
-// and the read goes on.
-pub fn combine_any(
-  edit reading: CombineRead<Entry>,
-  size: Size,
+// This has the claims of `combine_by_pieces` proved for any `add`, even one that fails.
+pub fn combine_in_pieces(
+  lists: [List<Entry>],
+  start: Bound<Entry>,
+  end: Bound<Entry>,
+  sizes: [Size],
   sums: Map<(Entry, Entry), Entry>,
-) -> List<Combined<Entry>> {
-  reading.next(size, (edit total, next) => total = sums.get((total, next)) else fail Overflow {})
+) -> Outcome<Combined<Entry>> {
+  claim terminates
+
+  combine_by_pieces(lists, start, end, sizes, (edit total, next) => {
+    total = sums.get((total, next)) else fail Overflow {}
+  })
 }
 
-// No read panics: it starts out sound, and a request on a sound read leaves it so.
+fn combine_by_pieces<E>(
+  lists: [List<Entry>],
+  start: Bound<Entry>,
+  end: Bound<Entry>,
+  sizes: [Size],
+  add: fn(edit Entry, Entry) fails E,
+) -> Outcome<Combined<Entry>> {
+  claim if succeeds { are_full(result, sizes) }
+  claim if succeeds and tournament.combine(lists, by_key, add) succeeds {
+    result.pieces + result.rest == tournament.combine(lists, by_key, add)
+      .filter(each => is_in_range(each.item.key, start, end))
+  } by {
+    are_the_range_keys(
+      result.pieces + result.rest,
+      tournament.combine(lists, by_key, add),
+      lists,
+      start,
+      end,
+      add,
+    )
+  }
+
+  prepared = tournament.prepare(lists, by_key)
+  var reading = prepared.combine(start, end), pieces = List<Combined<Entry>>()
+  spec at_first = reading
+  for done, size in sizes {
+    invariant identical(reading.cursor.checked, at_first.cursor.checked) and reading.is_sound()
+    invariant reading.has_given(pieces, at_first)
+    invariant are_results(pieces, lists, add)
+    invariant is_full(pieces.size, sizes[..done].sum(), reading.has_run_out())
+
+    pieces.append(reading.next(size, add))
+  }
+
+  rest = reading.next(Int.max_value(), add)
+  prove reading.has_given(pieces + rest, at_first)
+  prove are_results(pieces + rest, lists, add)
+  prove if pieces.size < sizes.sum() { rest.is_empty() } by {
+    prove if rest.size > 0 { rest[0].sources.size >= 1 }
+  }
+
+  Outcome { pieces, rest }
+}
+
+// A read starts without a panic, and is then sound. If it keeps everything or the newest, a request
+// doesn't panic either, and leaves it sound.
 spec fn is_sound(cursor: Cursor<Entry>) -> Bool {
   cursor.is_ready() and is_valid_order(cursor.checked.before)
 }
@@ -186,4 +237,98 @@ proof fn is_the_range(
   }
 
   same_members_sorted(joined, expected, by_key_and_age)
+}
+
+spec fn are_results<E>(
+  combined: [Combined<Entry>],
+  lists: [List<Entry>],
+  add: fn(edit Entry, Entry) fails E,
+) -> Bool {
+  every each in combined {
+    each.sources.size >= 1
+      and each.sources.strictly_sorted(is_older)
+      and (every source: Source {
+        each.sources.has(source) == has_key(lists, source, each.item.key)
+      })
+      and is_fold(each.item, each.sources, lists, add)
+  }
+}
+
+spec fn has_lower_key(a: Combined<Entry>, b: Combined<Entry>) -> Bool { a.item.key < b.item.key }
+
+// Each of the whole merge's items lists all the entries for its key.
+proof fn whole_has_results<E>(
+  whole: [Combined<Entry>],
+  lists: [List<Entry>],
+  add: fn(edit Entry, Entry) fails E,
+) {
+  require is_grouped_by_key(whole, lists, by_key)
+  require every source: Source { times_listed(whole, source) == Int(is_in(lists, source)) }
+  require every each in whole { is_fold(each.item, each.sources, lists, add) }
+  claim are_results(whole, lists, add)
+
+  prove every at, each in whole {
+    every source: Source {
+      each.sources.has(source) == has_key(lists, source, each.item.key)
+    }
+  } by {
+    listed_under_its_key(whole, lists, at, source)
+  }
+
+  prove every each in whole { each.sources.strictly_sorted(is_older) }
+}
+
+// Results with the same key have the same sources, and so the same item.
+proof fn same_key_same_result<E>(
+  a: [Combined<Entry>],
+  b: [Combined<Entry>],
+  lists: [List<Entry>],
+  add: fn(edit Entry, Entry) fails E,
+) {
+  require are_results(a, lists, add), are_results(b, lists, add)
+  claim every one in a {
+    every other in b { one.item.key != other.item.key or one == other }
+  } by {
+    same_members_sorted(one.sources, other.sources, is_older)
+  }
+}
+
+proof fn are_the_range_keys<E>(
+  joined: [Combined<Entry>],
+  whole: [Combined<Entry>],
+  lists: [List<Entry>],
+  start: Bound<Entry>,
+  end: Bound<Entry>,
+  add: fn(edit Entry, Entry) fails E,
+) {
+  require are_results(joined, lists, add), joined.strictly_sorted(has_lower_key)
+  require every source: Source {
+    (any each in joined { each.sources.has(source) })
+      == (is_in(lists, source) and is_in_range(lists[source.list][source.position].key, start, end))
+  }
+
+  require is_grouped_by_key(whole, lists, by_key)
+  require every source: Source { times_listed(whole, source) == Int(is_in(lists, source)) }
+  require every each in whole { is_fold(each.item, each.sources, lists, add) }
+  claim joined == whole.filter(each => is_in_range(each.item.key, start, end))
+
+  expected = whole.filter(each => is_in_range(each.item.key, start, end))
+  whole_has_results(whole, lists, add)
+  same_key_same_result(joined, whole, lists, add)
+  prove whole.strictly_sorted(has_lower_key)
+  prove expected.strictly_sorted(has_lower_key)
+  prove every each in joined { expected.has(each) } by {
+    prove has_key(lists, each.sources[0], each.item.key)
+    prove times_listed(whole, each.sources[0]) == 1
+    prove any other in whole { other.sources.has(each.sources[0]) }
+    prove whole.has(each)
+  }
+
+  prove every each in expected { joined.has(each) } by {
+    prove whole.has(each)
+    prove has_key(lists, each.sources[0], each.item.key)
+    prove any other in joined { other.sources.has(each.sources[0]) }
+  }
+
+  same_members_sorted(joined, expected, has_lower_key)
 }
