@@ -89,6 +89,12 @@ The merges are generic, and a proof is checked for particular items and function
 - Whatever `add` does to a key, a result that comes back has its sources' keys, in order. That's because a changed key panics.
 - Each merge ends, and doesn't panic if `add` keeps the key and doesn't panic itself. One step is left out: that `keep_all` can add up the lists' sizes without overflow.
 
+**For reads of such records,** with any bounds and any sizes of piece:
+- `prepare` refuses exactly the unsorted inputs, and names the same list and position as a merge.
+- Under each rule, the pieces together equal the whole merge's results for the keys in the range, in order and sources included. Each piece is full until the range runs out. For `combine` that's with any `add`, where the read and the whole merge both return.
+- A request in which `add` fails uses nothing up: the same entries are still to come.
+- Preparing, starting a read and each request end. None of them panics, except that this isn't proved of a combining read's requests.
+
 **For any comparison of Ints, however inconsistent,** if a result comes back:
 - Every source is true, `keep_all` and `combine` lose and repeat no entry, and `combine` builds its items as above.
 - Each item from `combine` is strictly after the previous one, because that's checked on every call. Nothing else is proved about order, or about which entries a marker hides.
@@ -107,8 +113,11 @@ The merges' own claims are also proved for the numbers and text that the demo an
 - That the failure which reaches the caller is `add`'s own, and that every list is checked before `add` is first called.
 - That a NaN in a key's last part is caught, if the keys that it ties with aren't all equal.
 - That whatever the comparison, a result from `keep_all` has no item before the previous one, and `keep_newest` only loses an entry to a newer one that ties with it.
-- The tests also compare each merge with a plain model, on generated lists and on a million entries.
+- The cost of a read: its comparisons on 500 lists of 10,000 and in pieces of one, all its work on 20,000 lists, even with failing requests, and that preparing copies no item.
+- That a read calls `add` only for the piece that's asked for, and that a combining read doesn't panic without cause.
+- That a read catches a NaN bound, and that it catches a bad comparison or a changed key wherever its pieces are cut.
+- The tests also compare each merge and each kind of read with a plain model, on generated lists and on a million entries.
 
-**Checked at run time,** with a panic: that `add` hasn't changed a key, that `before` doesn't put a list's first item before itself or two neighbors each before the other, that no key ties with both of two keys that were found to differ, as a NaN would, and the bracket's own indexes.
+**Checked at run time,** with a panic: that `add` hasn't changed a key, that `before` doesn't put a list's first item or a bound before itself or two neighbors each before the other, that no key or bound ties with both of two keys that were found to differ, as a NaN would, and the bracket's own indexes.
 
 **Not checked:** that `before` is a consistent order in any other way, since that would take a look at every pair of items. A cycle, or a comparison with a tolerance, may panic on some lists and pass on others. An `add` that turns a key into NaN passes if that's still in order with the other results, as when it's the only one.
