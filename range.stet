@@ -67,10 +67,7 @@ fn Checked.find(self, key: T) -> List<Span> {
 
   check_key(key, @lists, @pair, @before)
   var spans = List<Span>(), earlier: read T? = none
-  for list, items in @lists {
-    invariant spans.size == list
-    invariant every done in 0..list { is_span_of(spans[done], key, @lists[done], @before) }
-
+  for items in @lists {
     span = find_ties(items, key, @before)
 
     // `check_key` misses a key such as (sensor, NaN), but not all that tie with it will be equal.

@@ -51,7 +51,6 @@ pub fn KeepAllRead.next<T: Copy>(edit self, count: Int) -> List<Merged<T>> {
   var piece = List<Merged<T>>()
   while piece.size < count and @cursor.pop() is some(source) {
     decreases count - piece.size
-    invariant identical(@cursor.checked, was.checked) and piece.size <= count
     invariant if was.is_ready() { is_piece(piece, was, @cursor, _ => true) }
 
     piece.push(Merged { item: item_at(@cursor.checked.lists, source), source })

@@ -45,7 +45,6 @@ pub fn keep_all_in_pieces(
   var reading = prepared.keep_all(start, end), pieces = List<Merged<Entry>>()
   spec at_first = reading.cursor
   for done, size in sizes {
-    invariant identical(reading.cursor.checked, at_first.checked)
     invariant is_piece(pieces, at_first, reading.cursor, _ => true)
     invariant is_full(pieces.size, sizes[..done].sum(), reading.cursor.has_run_out())
 
@@ -89,7 +88,6 @@ pub fn keep_newest_in_pieces(
   var reading = prepared.keep_newest(start, end, is_marker), pieces = List<Merged<Entry>>()
   spec at_first = reading.cursor
   for done, size in sizes {
-    invariant identical(reading.cursor.checked, at_first.checked)
     invariant reading.has_given(pieces, at_first) and reading.cursor.has_newer_entries()
     invariant is_full(pieces.size, sizes[..done].sum(), reading.cursor.has_run_out())
 
@@ -223,18 +221,10 @@ proof fn is_the_range(
   claim joined == whole.filter(each => is_in_range(each.item.key, start, end))
 
   expected = whole.filter(each => is_in_range(each.item.key, start, end))
-  prove joined.strictly_sorted(by_key_and_age)
   prove whole.strictly_sorted(by_key_and_age)
-  prove expected.strictly_sorted(by_key_and_age)
-  prove every each in joined { expected.has(each) } by {
-    prove times_in(joined, each.source) > 0
-    prove whole.has(each)
-  }
+  prove every each in joined { expected.has(each) } by { prove whole.has(each) }
 
-  prove every each in expected { joined.has(each) } by {
-    prove times_in(whole, each.source) > 0
-    prove times_in(joined, each.source) > 0
-  }
+  prove every each in expected { joined.has(each) } by { prove times_in(whole, each.source) > 0 }
 
   same_members_sorted(joined, expected, by_key_and_age)
 }
@@ -266,14 +256,6 @@ proof fn whole_has_results<E>(
   require every source: Source { times_listed(whole, source) == Int(is_in(lists, source)) }
   require every each in whole { is_fold(each.item, each.sources, lists, add) }
   claim are_results(whole, lists, add)
-
-  prove every at, each in whole {
-    every source: Source {
-      each.sources.has(source) == has_key(lists, source, each.item.key)
-    }
-  } by {
-    listed_under_its_key(whole, lists, at, source)
-  }
 
   prove every each in whole { each.sources.strictly_sorted(is_older) }
 }
@@ -315,19 +297,13 @@ proof fn are_the_range_keys<E>(
   expected = whole.filter(each => is_in_range(each.item.key, start, end))
   whole_has_results(whole, lists, add)
   same_key_same_result(joined, whole, lists, add)
-  prove whole.strictly_sorted(has_lower_key)
-  prove expected.strictly_sorted(has_lower_key)
   prove every each in joined { expected.has(each) } by {
     prove has_key(lists, each.sources[0], each.item.key)
-    prove times_listed(whole, each.sources[0]) == 1
     prove any other in whole { other.sources.has(each.sources[0]) }
-    prove whole.has(each)
   }
 
   prove every each in expected { joined.has(each) } by {
-    prove whole.has(each)
     prove has_key(lists, each.sources[0], each.item.key)
-    prove any other in joined { other.sources.has(each.sources[0]) }
   }
 
   same_members_sorted(joined, expected, has_lower_key)
