@@ -16,6 +16,7 @@ pub type Cursor<T> {
   bracket: Bracket<T>,
   // For each list, the position of its first item that's beyond the range.
   ends: List<Size>,
+  pub readonly is_expired: (fn(T) -> Bool)?,
 }
 
 // As for a bracket, the claims here have this as a condition.
@@ -82,7 +83,12 @@ pub spec fn Cursor.is_between_keys(self) -> Bool {
   }
 }
 
-pub fn Cursor.new(checked: Checked<T>, start: Bound<T>, end: Bound<T>) -> Cursor<T> {
+pub fn Cursor.new(
+  checked: Checked<T>,
+  start: Bound<T>,
+  end: Bound<T>,
+  take is_expired: (fn(T) -> Bool)?,
+) -> Cursor<T> {
   from checked
   claim identical(result.checked, checked)
   claim if checked.is_ready() { result.is_ready() }
@@ -109,7 +115,13 @@ pub fn Cursor.new(checked: Checked<T>, start: Bound<T>, end: Bound<T>) -> Cursor
     fronts.push(if starts[list] < ends[list] { starts[list] } else { items.size })
   }
 
-  Cursor { checked, bracket: Bracket.starting_at(checked.lists, fronts, checked.before), ends }
+  bracket = Bracket.starting_at(checked.lists, fronts, checked.before)
+  Cursor { checked, bracket, ends, is_expired }
+}
+
+// With no test, nothing expires.
+pub fn Cursor.has_expired(self, item: T) -> Bool {
+  @is_expired is some(is_expired) and is_expired(item)
 }
 
 // Returns where the next item is and moves past it, or returns none if the range has run out.

@@ -3,6 +3,9 @@
 // However a read is cut into pieces, together they're the whole merge's results for the keys in its
 // range. A piece has exactly as many results as were asked for, unless the range runs out.
 //
+// A read may be started with `is_expired`, and then passes over the entries that it's true of. It's
+// kept for all the pieces, so it has to be a named function, such as `has_expired(_, now)`.
+//
 // The claims here are written in the terms of proofs/reads.stet.
 
 part of tournament
@@ -32,10 +35,15 @@ pub fn prepare<T>(lists: [List<T>], take before: fn(T, T) -> Bool) -> Prepared<T
 pub type KeepAllRead<T> { internal readonly cursor: Cursor<T> }
 
 // Starts a read of what `keep_all` gives for the keys from `start` to `end`.
-pub fn Prepared.keep_all(self, start: Bound<T>, end: Bound<T>) -> KeepAllRead<T> {
+pub fn Prepared.keep_all(
+  self,
+  start: Bound<T>,
+  end: Bound<T>,
+  take is_expired: (fn(T) -> Bool)? = none,
+) -> KeepAllRead<T> {
   from self
 
-  KeepAllRead { cursor: Cursor.new(@checked, start, end) }
+  KeepAllRead { cursor: Cursor.new(@checked, start, end, is_expired) }
 }
 
 // Returns the next `count` results. The piece may end among equal keys.
@@ -50,10 +58,11 @@ pub fn KeepAllRead.next<T: Copy>(edit self, count: Int) -> List<Merged<T>> {
 
   var piece = List<Merged<T>>()
   while piece.size < count and @cursor.pop() is some(source) {
-    decreases count - piece.size
+    decreases @cursor.most_left()
     invariant if was.is_ready() { is_piece(piece, was, @cursor, _ => true) }
 
-    piece.push(Merged { item: item_at(@cursor.checked.lists, source), source })
+    item = item_at(@cursor.checked.lists, source)
+    if not @cursor.has_expired(item) { piece.push(Merged { item, source }) }
   }
 
   piece
@@ -74,7 +83,7 @@ pub fn Prepared.keep_newest(
 ) -> KeepNewestRead<T> {
   from self
 
-  KeepNewestRead { cursor: Cursor.new(@checked, start, end), is_deletion }
+  KeepNewestRead { cursor: Cursor.new(@checked, start, end, none), is_deletion }
 }
 
 // Returns the next `count` results. Hidden entries and deleted keys don't count.
@@ -125,7 +134,7 @@ pub type CombineRead<T> {
 pub fn Prepared.combine(self, start: Bound<T>, end: Bound<T>) -> CombineRead<T> {
   from self
 
-  CombineRead { cursor: Cursor.new(@checked, start, end), waiting: Deque(), previous: none }
+  CombineRead { cursor: Cursor.new(@checked, start, end, none), waiting: Deque(), previous: none }
 }
 
 // Returns the next `count` results, and only calls `add` for their keys. If `add` fails, so does

@@ -66,6 +66,11 @@ pub fn is_within(entry: Entry, start: Bound<Entry>, end: Bound<Entry>) -> Bool {
   }
 }
 
+// Says which entries have expired, by their values. That may be none of them, or all.
+pub type Expiry = [Bool; 3]
+
+pub fn is_expired(entry: Entry, expiry: Expiry) -> Bool { expiry[entry.value % 3] }
+
 // With so few results in a piece, a read has many.
 pub type PieceSize = Int where 0 <= it <= 4
 
