@@ -75,18 +75,22 @@ pub type KeepNewestRead<T> {
 
 // Starts a read of what `keep_newest` gives for the keys from `start` to `end`. `is_deletion` is
 // kept for all its pieces, so it has to be a named function.
+//
+// If a key's newest entry has expired, the key is left out. Going back to an older entry would
+// bring back a value that was replaced or deleted.
 pub fn Prepared.keep_newest(
   self,
   start: Bound<T>,
   end: Bound<T>,
   take is_deletion: fn(T) -> Bool,
+  take is_expired: (fn(T) -> Bool)? = none,
 ) -> KeepNewestRead<T> {
   from self
 
-  KeepNewestRead { cursor: Cursor.new(@checked, start, end, none), is_deletion }
+  KeepNewestRead { cursor: Cursor.new(@checked, start, end, is_expired), is_deletion }
 }
 
-// Returns the next `count` results. Hidden entries and deleted keys don't count.
+// Returns the next `count` results. Hidden entries, expired entries and deleted keys don't count.
 pub fn KeepNewestRead.next<T: Copy>(edit self, count: Int) -> List<Merged<T>> {
   require count >= 0
 
@@ -114,7 +118,9 @@ pub fn KeepNewestRead.next<T: Copy>(edit self, count: Int) -> List<Merged<T>> {
       is_hidden != is_newest(was.checked.lists, source, was.checked.before)
     }
 
-    if not is_hidden and not @is_deletion(item) { piece.push(Merged { item, source }) }
+    if not is_hidden and not @cursor.has_expired(item) and not @is_deletion(item) {
+      piece.push(Merged { item, source })
+    }
   }
 
   piece
