@@ -156,7 +156,17 @@ pub fn Cursor.pop(edit self) -> Source? {
   }
 }
 
-// Pops every entry that has the next key, and returns their sources, oldest first.
+// The same, but first moves past any entries that have expired.
+fn Cursor.pop_live(edit self) -> Source? {
+  while @pop() is some(source) {
+    if not @has_expired(item_at(@checked.lists, source)) { return source }
+  }
+
+  none
+}
+
+// Pops as far as the end of the next key that has live entries, and returns their sources, oldest
+// first.
 pub fn Cursor.pop_key(edit self) -> List<Source>? {
   spec was_ready = (old self).is_ready()
   spec was_sound =
@@ -178,7 +188,7 @@ pub fn Cursor.pop_key(edit self) -> List<Source>? {
       and @has_passed_key(@checked.lists[popped[0].list][popped[0].position])
   }
 
-  first = try @pop()
+  first = try @pop_live()
   oldest = item_at(@checked.lists, first)
   var sources: List<Source> = [first]
   while @next_ties_with(oldest) and @pop() is some(source) {
@@ -198,7 +208,7 @@ pub fn Cursor.pop_key(edit self) -> List<Source>? {
       }
     }
 
-    sources.push(source)
+    if not @has_expired(item_at(@checked.lists, source)) { sources.push(source) }
   }
 
   sources

@@ -136,11 +136,21 @@ pub type CombineRead<T> {
   previous: T?,
 }
 
-// Starts a read of what `combine` gives for the keys from `start` to `end`.
-pub fn Prepared.combine(self, start: Bound<T>, end: Bound<T>) -> CombineRead<T> {
+// Starts a read of what `combine` gives for the keys from `start` to `end`. An expired entry is no
+// part of a total or of its sources.
+pub fn Prepared.combine(
+  self,
+  start: Bound<T>,
+  end: Bound<T>,
+  take is_expired: (fn(T) -> Bool)? = none,
+) -> CombineRead<T> {
   from self
 
-  CombineRead { cursor: Cursor.new(@checked, start, end, none), waiting: Deque(), previous: none }
+  CombineRead {
+    cursor: Cursor.new(@checked, start, end, is_expired),
+    waiting: Deque(),
+    previous: none,
+  }
 }
 
 // Returns the next `count` results, and only calls `add` for their keys. If `add` fails, so does

@@ -43,9 +43,10 @@ pub fn newest_entries(lists: [List<Entry>]) -> List<Merged<Entry>> {
 // The result depends on the order of the values, and on how often each is mixed in.
 pub fn mix(total: u8, next: u8) -> u8 { total *% 31 +% next +% 1 }
 
-// For each key, its oldest entry with the later ones' values mixed in.
-pub fn mixed_entries(lists: [List<Entry>]) -> List<Combined<Entry>> {
-  stable_sort(lists).chunks_by(each => each.item.key).map(group => {
+// For each key, its oldest entry with the later ones' values mixed in. Expired ones are left out.
+pub fn mixed_entries(lists: [List<Entry>], expiry: Expiry = [false; 3]) -> List<Combined<Entry>> {
+  live = stable_sort(lists).filter(each => not is_expired(each.item, expiry))
+  live.chunks_by(each => each.item.key).map(group => {
     var item = copy group[0].item
     for later in group[1..] { item.value = mix(item.value, later.item.value) }
     Combined { item, sources: group.map(each => each.source) }

@@ -1,5 +1,7 @@
-import tournament { Bound, prepare }
-import ./model { Entry, Key, PieceSize, by_key, each_sorted, is_within, mix, mixed_entries }
+import tournament { Bound, Combined, CombineRead, prepare }
+import ./model {
+  Entry, Expiry, Key, PieceSize, by_key, each_sorted, is_expired, is_within, mix, mixed_entries,
+}
 import ./rows { Negative, by_letter, key, rows, show_combined, sum, three_lists }
 
 test "a read of one key combines all of its entries" {
@@ -50,8 +52,31 @@ test "the pieces are the range's combined keys, whichever requests fail" (
 ) {
   lists = each_sorted(drawn)
   prepared = prepare(lists, by_key)
-  var reading = prepared.combine(start, end)
-  var left = mixed_entries(lists).filter(each => is_within(each.item, start, end))
+  reading = prepared.combine(start, end)
+  expected = mixed_entries(lists).filter(each => is_within(each.item, start, end))
+  expect_pieces(reading, requests, expected)
+}
+
+test "with an expiry test, they're built from the live entries, and `add` sees no others" (
+  drawn: List<List<Entry>>,
+  start: Bound<Entry>,
+  end: Bound<Entry>,
+  expiry: Expiry,
+  requests: List<Request>,
+) {
+  lists = each_sorted(drawn)
+  prepared = prepare(lists, by_key)
+  reading = prepared.combine(start, end, is_expired(_, expiry))
+  expected = mixed_entries(lists, expiry).filter(each => is_within(each.item, start, end))
+  expect_pieces(reading, requests, expected)
+}
+
+// Makes the requests, and then reads the rest. `left` is what should come out.
+fn expect_pieces(
+  take reading: CombineRead<Entry>,
+  requests: [Request],
+  take left: List<Combined<Entry>>,
+) {
   for request in requests {
     expected = copy left.first_items(request.size)
 
