@@ -1,14 +1,15 @@
 // Merges a million entries, from hundreds of lists and from very many, and compares each merge with
-// what a stable sort gives. Then reads most of them again, in pieces.
+// what a stable sort gives. Then reads most of them again, in pieces, with and without expiry.
 import random
 import tournament { Bound, Combined, Merged, Source }
 
-data Entry { key: Int, count: Int, is_deletion: Bool }
+data Entry { key: Int, count: Int, is_deletion: Bool, expires_at: Int = 0 }
 data Mismatch { merge: Text, list_count: Int }
 
 fn by_key(a: Entry, b: Entry) -> Bool { a.key < b.key }
 
 fn is_deletion(entry: Entry) -> Bool { entry.is_deletion }
+fn has_expired(entry: Entry, now: Int) -> Bool { entry.expires_at <= now }
 fn add_count(edit total: Entry, next: Entry) { total.count += next.count }
 
 const start: Bound<Entry> = :excluded(Entry { key: 1000, count: 0, is_deletion: false })
@@ -33,19 +34,20 @@ fn check_reads(
   all: [Merged<Entry>],
   live: [Merged<Entry>],
   totals: [Combined<Entry>],
+  is_expired: (fn(Entry) -> Bool)? = none,
 ) {
   prepared = tournament.prepare(lists, by_key)
-  var keeping = prepared.keep_all(start, end)
+  var keeping = prepared.keep_all(start, end, is_expired)
   if read_out(size => keeping.next(size)) != all.filter(each => is_within(each.item)) {
     fail Mismatch { merge: "a keep_all read", list_count: lists.size }
   }
 
-  var newest = prepared.keep_newest(start, end, is_deletion)
+  var newest = prepared.keep_newest(start, end, is_deletion, is_expired)
   if read_out(size => newest.next(size)) != live.filter(each => is_within(each.item)) {
     fail Mismatch { merge: "a keep_newest read", list_count: lists.size }
   }
 
-  var combining = prepared.combine(start, end)
+  var combining = prepared.combine(start, end, is_expired)
   if read_out(size => combining.next(size, add_count))
       != totals.filter(each => is_within(each.item)) {
     fail Mismatch { merge: "a combine read", list_count: lists.size }
@@ -56,7 +58,8 @@ fn check(list_count: Size, list_size: Size) {
   var rng = random.new(1), lists = List<List<Entry>>(), expected = List<Merged<Entry>>()
   for list in 0..list_count {
     entries = List.filled_by(rng.below(2 * list_size + 1), _ => {
-      Entry { key: rng.below(300_000), count: 1, is_deletion: rng.below(4) == 0 }
+      key = rng.below(300_000)
+      Entry { key, count: 1, is_deletion: rng.below(4) == 0, expires_at: rng.below(10) }
     })
 
     lists.push(entries.sorted_by(entry => entry.key))
@@ -83,6 +86,16 @@ fn check(list_count: Size, list_size: Size) {
   }
 
   check_reads(lists, expected, live, totals)
+
+  now = 4
+  unexpired = expected.filter(each => not has_expired(each.item, now))
+  still_live = live.filter(each => not has_expired(each.item, now))
+  unexpired_totals = unexpired.chunks_by(each => each.item.key).map(group => Combined {
+    item: Entry { ..group[0].item, count: group.size },
+    sources: group.map(each => each.source),
+  })
+
+  check_reads(lists, unexpired, still_live, unexpired_totals, has_expired(_, now))
 }
 
 fn main() {

@@ -28,23 +28,24 @@ fn one_by_one(
   start: Bound<Int>,
   end: Bound<Int>,
   pieces: Size,
+  is_expired: (fn(Int) -> Bool)? = none,
 ) -> List<(Int, Source)> {
   var results = List<(Int, Source)>()
   match merge {
     :keep_all => {
-      var reading = prepared.keep_all(start, end)
+      var reading = prepared.keep_all(start, end, is_expired)
       for _ in 0..pieces {
         results += reading.next(1).map(each => (each.item, each.source))
       }
     }
     :keep_newest => {
-      var reading = prepared.keep_newest(start, end, nothing_is_a_marker)
+      var reading = prepared.keep_newest(start, end, nothing_is_a_marker, is_expired)
       for _ in 0..pieces {
         results += reading.next(1).map(each => (each.item, each.source))
       }
     }
     :combine => {
-      var reading = prepared.combine(start, end)
+      var reading = prepared.combine(start, end, is_expired)
       for _ in 0..pieces {
         results += reading.next(1, (edit _, _) => {}).map(each => (each.item, each.sources[0]))
       }
@@ -69,6 +70,45 @@ test "100 pieces of one, from 500 lists of 10,000, take fewer than 25,000 compar
   // No search of 10,000 can take fewer than 13, so a count that's lower would be a faulty one.
   expect 500 * 13 < made < 25_000
 }
+
+fn is_odd(key: Int) -> Bool { key % 2 == 1 }
+
+test "so do 100 pieces of one, if every other entry has expired" {
+  set_time_limit(120s)
+  merge = each(Merge.all)
+  made = comparisons_in(interleaved(500, 10_000), prepared => {
+    expect one_by_one(merge, prepared, :included(2_500_000), :excluded(4_000_000), 100, is_odd)
+      == List.filled_by(100, n => (2_500_000 + 2 * n, at(2 * n, 5000)))
+  })
+
+  expect 500 * 13 < made < 25_000
+}
+
+fn must_not_be_asked(_key: Int) -> Bool { panic("the expiry test was called") }
+
+test "an expiry test adds nothing to the cost of starting a read" {
+  merge = each(Merge.all)
+  lists = interleaved(20, 100)
+  with_test = comparisons_in(lists, prepared => {
+    _ = one_by_one(merge, prepared, :included(500), :open, 0, must_not_be_asked)
+  })
+
+  expect with_test
+    == comparisons_in(lists, prepared => _ = one_by_one(merge, prepared, :included(500), :open, 0))
+}
+
+test "an expired entry costs no more than another, and a piece stops at its last result" {
+  merge = each(Merge.all)
+  lists = interleaved(each(1, 5, 300), 1000)
+  with_test = comparisons_in(lists, prepared => {
+    expect one_by_one(merge, prepared, :open, :open, 1, differs(_, 499)).size == 1
+  })
+
+  expect with_test
+    <= comparisons_in(lists, prepared => _ = one_by_one(merge, prepared, :open, :open, 500))
+}
+
+fn differs(key: Int, other: Int) -> Bool { key != other }
 
 test "a read doesn't walk over the keys that tie with its bounds" {
   merge = each(Merge.all)
@@ -106,6 +146,15 @@ test "a piece's other work doesn't grow with the number of lists either" {
   expect tasks.isolated(limits, () => {
     one_by_one(merge, prepare(lists, less), :open, :open, 2 * lists.size).size
   }) == lists.size
+}
+
+test "nor does that of passing an expired entry" {
+  merge = each(Merge.all)
+  lists = interleaved(20_000, 1)
+  limits = tasks.Limits { cpu: :total(100ms) }
+  expect tasks.isolated(limits, () => {
+    one_by_one(merge, prepare(lists, less), :open, :open, lists.size, is_odd).size
+  }) == lists.size / 2
 }
 
 data Refused {}

@@ -17,19 +17,20 @@ fn read_out<T: Copy>(
   start: Bound<T> = :open,
   end: Bound<T> = :open,
   size: Int = 1,
+  is_expired: (fn(T) -> Bool)? = none,
 ) {
   prepared = prepare(lists, before)
   match merge {
     :keep_all => {
-      var reading = prepared.keep_all(start, end)
+      var reading = prepared.keep_all(start, end, is_expired)
       while reading.next(size).size == size {}
     }
     :keep_newest => {
-      var reading = prepared.keep_newest(start, end, nothing_is_a_marker)
+      var reading = prepared.keep_newest(start, end, nothing_is_a_marker, is_expired)
       while reading.next(size).size == size {}
     }
     :combine => {
-      var reading = prepared.combine(start, end)
+      var reading = prepared.combine(start, end, is_expired)
       while reading.next(size, (edit _, _) => {}).size == size {}
     }
   }
@@ -75,6 +76,16 @@ test "a read of a whole sensor catches one NaN exactly if a merge does" (
   end: Bound<Sample> = :included(sample(sensor, 2.0))
   expect panic_of(() => read_out(merge, lists, by_sensor_and_time, start, end, 1 + extra_size))
     == expected
+}
+
+fn has_no_time(entry: Sample) -> Bool { entry.time.is_nan() }
+
+test "a NaN is caught even if its entry has expired" {
+  merge = each(Merge.all)
+  lists: List<List<Sample>> = [[sample(0, 0.0), sample(1, 1.0), sample(1, nan), sample(1, 2.0)]]
+  expect panic_of(() => _ = prepare(lists, by_sensor_and_time)) is none
+  expect panic_of(() => read_out(merge, lists, by_sensor_and_time, is_expired: has_no_time))
+    == no_order
 }
 
 test "a NaN that's left out of the range doesn't cut the other lists short" {
