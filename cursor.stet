@@ -6,8 +6,8 @@
 import ./bracket { Bracket, peek_is_first }
 import ./range { Bound, Checked, is_within }
 import ./source {
-  Source, have_equal_keys, is_whole_key, is_older, are_sorted, is_in, is_valid_order, item_at,
-  precedes,
+  Source, have_equal_keys, is_ahead_of, is_whole_key, is_older, are_sorted, is_in, is_live,
+  is_valid_order, item_at, precedes,
 }
 
 pub type Cursor<T> {
@@ -16,6 +16,7 @@ pub type Cursor<T> {
   bracket: Bracket<T>,
   // For each list, the position of its first item that's beyond the range.
   ends: List<Size>,
+  // The read's test, if it has one. An entry that hasn't expired is called live.
   pub readonly is_expired: (fn(T) -> Bool)?,
 }
 
@@ -35,6 +36,12 @@ pub spec fn Cursor.is_ready(self) -> Bool {
 pub spec fn Cursor.is_left(self, source: Source) -> Bool {
   @bracket.is_left(source) and source.list < @ends.size and source.position < @ends[source.list]
 }
+
+pub spec fn Cursor.is_live(self, source: Source) -> Bool {
+  is_live(@checked.lists, source, @is_expired)
+}
+
+pub spec fn Cursor.is_due(self, source: Source) -> Bool { @is_left(source) and @is_live(source) }
 
 pub spec fn Cursor.has_run_out(self) -> Bool {
   every source: Source { not @is_left(source) }
@@ -90,7 +97,7 @@ pub fn Cursor.new(
   take is_expired: (fn(T) -> Bool)?,
 ) -> Cursor<T> {
   from checked
-  claim identical(result.checked, checked)
+  claim identical(result.checked, checked) and identical(result.is_expired, old is_expired)
   claim if checked.is_ready() { result.is_ready() }
   claim if checked.is_ready() and is_valid_order(checked.before) {
     every source: Source {
@@ -128,7 +135,7 @@ pub fn Cursor.has_expired(self, item: T) -> Bool {
 pub fn Cursor.pop(edit self) -> Source? {
   spec was_ready = (old self).is_ready()
 
-  claim identical(@checked, old @checked)
+  claim identical(@checked, old @checked) and identical(@is_expired, old @is_expired)
   claim if was_ready { @is_ready() and result == (old @bracket).peek() }
   claim if was_ready {
     every other: Source {
@@ -158,7 +165,51 @@ pub fn Cursor.pop(edit self) -> Source? {
 
 // The same, but first moves past any entries that have expired.
 fn Cursor.pop_live(edit self) -> Source? {
+  spec was = old self
+  spec was_sound = was.is_ready() and is_valid_order(was.checked.before)
+
+  claim identical(@checked, was.checked) and identical(@is_expired, was.is_expired)
+  claim if was.is_ready() { @is_ready() }
+  claim if was.is_ready() {
+    every other: Source {
+      if was.is_live(other) { @is_left(other) == (was.is_left(other) and result != other) }
+    }
+  }
+
+  claim if was.is_ready() {
+    match result {
+      some(popped) => was.is_left(popped) and was.is_live(popped)
+      none => @has_run_out()
+    }
+  }
+
+  claim if was_sound and result is some(popped) {
+    every other: Source {
+      @is_left(other)
+        == (was.is_left(other) and precedes(@checked.lists, popped, other, @checked.before))
+    }
+  }
+
   while @pop() is some(source) {
+    decreases @most_left()
+    invariant identical(@checked, was.checked) and identical(@is_expired, was.is_expired)
+    invariant if was.is_ready() { @is_ready() }
+    invariant if was.is_ready() {
+      every other: Source {
+        if @is_left(other) {
+          was.is_left(other)
+        } else {
+          not was.is_left(other) or not was.is_live(other)
+        }
+      }
+    }
+
+    invariant if was_sound {
+      every other: Source {
+        if was.is_left(other) and not @is_left(other) { @has_passed(other) }
+      }
+    }
+
     if not @has_expired(item_at(@checked.lists, source)) { return source }
   }
 
@@ -172,19 +223,18 @@ pub fn Cursor.pop_key(edit self) -> List<Source>? {
   spec was_sound =
     was_ready and is_valid_order((old @checked).before) and (old self).is_between_keys()
 
-  claim identical(@checked, old @checked)
+  claim identical(@checked, old @checked) and identical(@is_expired, old @is_expired)
   claim if was_ready { @is_ready() }
   claim if was_ready {
     every other: Source {
-      (old self).is_left(other)
-        == (@is_left(other) or (result is some(popped) and popped.has(other)))
+      (old self).is_due(other) == (@is_due(other) or (result is some(popped) and popped.has(other)))
     }
   }
 
   claim if was_ready and result is none { @has_run_out() }
   claim if was_sound { @is_between_keys() }
   claim if was_sound and result is some(popped) {
-    is_whole_key(popped, @checked.lists, @checked.before)
+    is_whole_key(popped, @checked.lists, @checked.before, @is_expired)
       and @has_passed_key(@checked.lists[popped[0].list][popped[0].position])
   }
 
@@ -193,11 +243,20 @@ pub fn Cursor.pop_key(edit self) -> List<Source>? {
   var sources: List<Source> = [first]
   while @next_ties_with(oldest) and @pop() is some(source) {
     decreases @most_left()
-    invariant identical(@checked, old @checked) and sources.size >= 1 and sources[0] == first
+    invariant identical(@checked, old @checked) and identical(@is_expired, old @is_expired)
+    invariant sources.size >= 1 and sources[0] == first
     invariant if was_ready { @is_ready() }
     invariant if was_ready {
       every other: Source {
-        (old self).is_left(other) == (@is_left(other) or sources.has(other))
+        (old self).is_due(other) == (@is_due(other) or sources.has(other))
+      }
+    }
+
+    invariant if was_sound {
+      every other: Source {
+        if is_ahead_of(oldest, other, @checked.lists, @checked.before) {
+          @is_left(other) == (old self).is_left(other)
+        }
       }
     }
 

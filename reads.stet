@@ -52,14 +52,15 @@ pub fn KeepAllRead.next<T: Copy>(edit self, count: Int) -> List<Merged<T>> {
 
   spec was = old @cursor
 
-  claim identical(@cursor.checked, was.checked)
-  claim if was.is_ready() { is_piece(result, was, @cursor, _ => true) }
+  claim identical(@cursor.checked, was.checked) and identical(@cursor.is_expired, was.is_expired)
+  claim if was.is_ready() { @has_given(result, was) }
   claim if was.is_ready() { is_full(result.size, count, @cursor.has_run_out()) }
 
   var piece = List<Merged<T>>()
   while piece.size < count and @cursor.pop() is some(source) {
     decreases @cursor.most_left()
-    invariant if was.is_ready() { is_piece(piece, was, @cursor, _ => true) }
+    invariant identical(@cursor.is_expired, was.is_expired)
+    invariant if was.is_ready() { @has_given(piece, was) }
 
     item = item_at(@cursor.checked.lists, source)
     if not @cursor.has_expired(item) { piece.push(Merged { item, source }) }
@@ -98,6 +99,7 @@ pub fn KeepNewestRead.next<T: Copy>(edit self, count: Int) -> List<Merged<T>> {
   spec was_sound = was.is_ready() and is_valid_order(was.checked.before) and was.has_newer_entries()
 
   claim identical(@cursor.checked, was.checked) and identical(@is_deletion, old @is_deletion)
+  claim identical(@cursor.is_expired, was.is_expired)
   claim if was.is_ready() {
     @cursor.is_ready() and is_full(result.size, count, @cursor.has_run_out())
   }
@@ -108,6 +110,7 @@ pub fn KeepNewestRead.next<T: Copy>(edit self, count: Int) -> List<Merged<T>> {
   while piece.size < count and @cursor.pop() is some(source) {
     decreases @cursor.most_left()
     invariant identical(@cursor.checked, was.checked) and piece.size <= count
+    invariant identical(@cursor.is_expired, was.is_expired)
     invariant if was.is_ready() { @cursor.is_ready() }
     invariant if was_sound { @cursor.has_newer_entries() }
     invariant if was_sound { @has_given(piece, was) }
@@ -128,8 +131,8 @@ pub fn KeepNewestRead.next<T: Copy>(edit self, count: Int) -> List<Merged<T>> {
 
 pub type CombineRead<T> {
   internal readonly cursor: Cursor<T>,
-  // The sources of each key that the cursor has passed, but that hasn't been handed out. They wait
-  // here after a failure, since a copy of the bracket to go back to would cost a look at every
+  // The live sources of each key that the cursor has passed, but that hasn't been handed out. They
+  // wait here after a failure, since a copy of the bracket to go back to would cost a look at every
   // list.
   waiting: Deque<List<Source>>,
   // The last item that was handed out, which the next has to come after.
@@ -167,6 +170,7 @@ pub fn CombineRead.next<T: Copy, E>(
   spec was = old self
 
   claim identical(@cursor.checked, was.cursor.checked)
+  claim identical(@cursor.is_expired, was.cursor.is_expired)
   claim if was.is_sound() { @is_sound() }
 
   // A request that fails uses nothing up.
@@ -177,9 +181,7 @@ pub fn CombineRead.next<T: Copy, E>(
   claim if was.is_sound() and succeeds { is_full(result.size, count, @has_run_out()) }
   claim if was.is_sound() and succeeds { @has_given(result, was) }
   claim if was.is_sound() and succeeds {
-    every each in result {
-      is_result(each.item, each.sources, @cursor.checked.lists, @cursor.checked.before, add)
-    }
+    every each in result { is_result(each.item, each.sources, was.cursor, add) }
   }
 
   checked = @cursor.checked
@@ -187,15 +189,14 @@ pub fn CombineRead.next<T: Copy, E>(
   while items.size < count {
     decreases count - items.size
     invariant identical(@cursor.checked, checked) and items.size <= min(count, @waiting.size)
+    invariant identical(@cursor.is_expired, was.cursor.is_expired)
     invariant if was.is_sound() { @is_sound() }
     invariant if was.is_sound() {
       every source: Source { @is_due(source) == was.is_due(source) }
     }
 
     invariant if was.is_sound() {
-      every at, item in items {
-        is_result(item, @waiting[at], checked.lists, checked.before, add)
-      }
+      every at, item in items { is_result(item, @waiting[at], was.cursor, add) }
     }
 
     if items.size == @waiting.size and not @queue_next_key() { break }
@@ -216,6 +217,7 @@ fn CombineRead.queue_next_key(edit self) -> Bool {
   spec was = old self
 
   claim identical(@cursor.checked, was.cursor.checked)
+  claim identical(@cursor.is_expired, was.cursor.is_expired)
   claim @waiting.size == was.waiting.size + Int(result)
   claim every at in 0..was.waiting.size { identical(@waiting[at], was.waiting[at]) }
   claim if was.is_sound() { result or @cursor.has_run_out() }

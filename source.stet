@@ -76,13 +76,28 @@ pub spec fn can_merge<T>(lists: [List<T>], before: fn(T, T) -> Bool) -> Bool {
   is_valid_order(before) and are_sorted(lists, before)
 }
 
-// Whether these are all the entries that have some key, and no others, oldest first.
-pub spec fn is_whole_key<T>(sources: [Source], lists: [List<T>], before: fn(T, T) -> Bool) -> Bool {
+// Whether the lists have an item here that hasn't expired. With no test, none has.
+pub spec fn is_live<T>(lists: [List<T>], source: Source, is_expired: (fn(T) -> Bool)?) -> Bool {
+  is_in(lists, source) and match is_expired {
+    some(has_expired) => not has_expired(lists[source.list][source.position])
+    none => true
+  }
+}
+
+// Whether these are all the live entries that have some key, and no others, oldest first.
+pub spec fn is_whole_key<T>(
+  sources: [Source],
+  lists: [List<T>],
+  before: fn(T, T) -> Bool,
+  is_expired: (fn(T) -> Bool)?,
+) -> Bool {
   sources.size >= 1
     and sources.strictly_sorted(is_older)
     and is_in(lists, sources[0])
     and every source: Source {
-      sources.has(source) == have_equal_keys(lists, sources[0], source, before)
+      sources.has(source)
+        == (have_equal_keys(lists, sources[0], source, before)
+          and is_live(lists, source, is_expired))
     }
 }
 

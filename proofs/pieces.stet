@@ -1,4 +1,5 @@
-// However a read is cut into pieces, together they're the whole merge's results for its range.
+// However a read is cut into pieces, together they're the whole merge's results for its range,
+// apart from the entries that have expired.
 
 part of proved
 
@@ -16,6 +17,24 @@ fn is_in_range(key: Int, start: Bound<Entry>, end: Bound<Entry>) -> Bool {
   }
 }
 
+// A set of the entries that have expired stands for any test. With no set, a read has no test.
+fn test_for(expired: Set<Entry>?) -> (fn(Entry) -> Bool)? { is_listed(_, try expired) }
+
+fn is_listed(entry: Entry, entries: Set<Entry>) -> Bool { entries.has(entry) }
+
+spec fn has_expired(entry: Entry, expired: Set<Entry>?) -> Bool {
+  expired is some(entries) and entries.has(entry)
+}
+
+spec fn is_wanted(
+  entry: Entry,
+  start: Bound<Entry>,
+  end: Bound<Entry>,
+  expired: Set<Entry>?,
+) -> Bool {
+  is_in_range(entry.key, start, end) and not has_expired(entry, expired)
+}
+
 // What a read gave in pieces of the chosen sizes, and then in one more of the largest size.
 pub data Outcome<R> { pieces: List<R>, rest: List<R> }
 
@@ -29,30 +48,39 @@ pub fn keep_all_in_pieces(
   lists: [List<Entry>],
   start: Bound<Entry>,
   end: Bound<Entry>,
+  expired: Set<Entry>?,
   sizes: [Size],
 ) -> Outcome<Merged<Entry>> {
   claim terminates
   claim succeeds == is_sorted_by_key(lists)
   claim if succeeds { are_full(result, sizes) }
   claim if succeeds and tournament.keep_all(lists, by_key) succeeds {
-    result.pieces + result.rest
-      == tournament.keep_all(lists, by_key).filter(each => is_in_range(each.item.key, start, end))
+    result.pieces + result.rest == tournament.keep_all(lists, by_key)
+      .filter(each => is_wanted(each.item, start, end, expired))
   } by {
-    is_the_range(result.pieces + result.rest, tournament.keep_all(lists, by_key), lists, start, end)
+    is_the_range(
+      result.pieces + result.rest,
+      tournament.keep_all(lists, by_key),
+      lists,
+      start,
+      end,
+      expired,
+    )
   }
 
   prepared = tournament.prepare(lists, by_key)
-  var reading = prepared.keep_all(start, end), pieces = List<Merged<Entry>>()
+  var reading = prepared.keep_all(start, end, test_for(expired))
+  var pieces = List<Merged<Entry>>()
   spec at_first = reading.cursor
   for done, size in sizes {
-    invariant is_piece(pieces, at_first, reading.cursor, _ => true)
+    invariant reading.has_given(pieces, at_first)
     invariant is_full(pieces.size, sizes[..done].sum(), reading.cursor.has_run_out())
 
     pieces.append(reading.next(size))
   }
 
   rest = reading.next(Int.max_value())
-  prove is_piece(pieces + rest, at_first, reading.cursor, _ => true)
+  prove reading.has_given(pieces + rest, at_first)
   prove if pieces.size < sizes.sum() { rest.is_empty() } by {
     prove every each in rest { times_in(rest, each.source) > 0 }
   }
@@ -66,6 +94,7 @@ pub fn keep_newest_in_pieces(
   lists: [List<Entry>],
   start: Bound<Entry>,
   end: Bound<Entry>,
+  expired: Set<Entry>?,
   sizes: [Size],
 ) -> Outcome<Merged<Entry>> {
   claim terminates
@@ -73,7 +102,7 @@ pub fn keep_newest_in_pieces(
   claim if succeeds { are_full(result, sizes) }
   claim if succeeds and tournament.keep_newest(lists, by_key, is_marker) succeeds {
     result.pieces + result.rest == tournament.keep_newest(lists, by_key, is_marker)
-      .filter(each => is_in_range(each.item.key, start, end))
+      .filter(each => is_wanted(each.item, start, end, expired))
   } by {
     is_the_range(
       result.pieces + result.rest,
@@ -81,11 +110,13 @@ pub fn keep_newest_in_pieces(
       lists,
       start,
       end,
+      expired,
     )
   }
 
   prepared = tournament.prepare(lists, by_key)
-  var reading = prepared.keep_newest(start, end, is_marker), pieces = List<Merged<Entry>>()
+  var reading = prepared.keep_newest(start, end, is_marker, test_for(expired))
+  var pieces = List<Merged<Entry>>()
   spec at_first = reading.cursor
   for done, size in sizes {
     invariant reading.has_given(pieces, at_first) and reading.cursor.has_newer_entries()
@@ -108,12 +139,13 @@ pub fn combine_in_pieces(
   lists: [List<Entry>],
   start: Bound<Entry>,
   end: Bound<Entry>,
+  expired: Set<Entry>?,
   sizes: [Size],
   sums: Map<(Entry, Entry), Entry>,
 ) -> Outcome<Combined<Entry>> {
   claim terminates
 
-  combine_by_pieces(lists, start, end, sizes, (edit total, next) => {
+  combine_by_pieces(lists, start, end, expired, sizes, (edit total, next) => {
     total = sums.get((total, next)) else fail Overflow {}
   })
 }
@@ -122,11 +154,29 @@ fn combine_by_pieces<E>(
   lists: [List<Entry>],
   start: Bound<Entry>,
   end: Bound<Entry>,
+  expired: Set<Entry>?,
   sizes: [Size],
   add: fn(edit Entry, Entry) fails E,
 ) -> Outcome<Combined<Entry>> {
   claim if succeeds { are_full(result, sizes) }
-  claim if succeeds and tournament.combine(lists, by_key, add) succeeds {
+
+  // Each key is built from all its live entries and no others, and the keys rise.
+  claim if succeeds {
+    are_results(result.pieces + result.rest, lists, expired, add)
+  }
+
+  claim if succeeds { (result.pieces + result.rest).strictly_sorted(has_lower_key) }
+
+  // An entry is among the sources exactly if it's in the range and hasn't expired.
+  claim if succeeds {
+    every source: Source {
+      (any each in result.pieces + result.rest { each.sources.has(source) })
+        == (is_in(lists, source)
+          and is_wanted(lists[source.list][source.position], start, end, expired))
+    }
+  }
+
+  claim if succeeds and expired is none and tournament.combine(lists, by_key, add) succeeds {
     result.pieces + result.rest == tournament.combine(lists, by_key, add)
       .filter(each => is_in_range(each.item.key, start, end))
   } by {
@@ -141,12 +191,13 @@ fn combine_by_pieces<E>(
   }
 
   prepared = tournament.prepare(lists, by_key)
-  var reading = prepared.combine(start, end), pieces = List<Combined<Entry>>()
+  var reading = prepared.combine(start, end, test_for(expired))
+  var pieces = List<Combined<Entry>>()
   spec at_first = reading
   for done, size in sizes {
     invariant identical(reading.cursor.checked, at_first.cursor.checked) and reading.is_sound()
     invariant reading.has_given(pieces, at_first)
-    invariant are_results(pieces, lists, add)
+    invariant are_results(pieces, lists, expired, add)
     invariant is_full(pieces.size, sizes[..done].sum(), reading.has_run_out())
 
     pieces.append(reading.next(size, add))
@@ -154,7 +205,7 @@ fn combine_by_pieces<E>(
 
   rest = reading.next(Int.max_value(), add)
   prove reading.has_given(pieces + rest, at_first)
-  prove are_results(pieces + rest, lists, add)
+  prove are_results(pieces + rest, lists, expired, add)
   prove if pieces.size < sizes.sum() { rest.is_empty() } by {
     prove if rest.size > 0 { rest[0].sources.size >= 1 }
   }
@@ -168,13 +219,18 @@ spec fn is_sound(cursor: Cursor<Entry>) -> Bool {
   cursor.is_ready() and is_valid_order(cursor.checked.before)
 }
 
-pub fn start_reads(lists: [List<Entry>], start: Bound<Entry>, end: Bound<Entry>) {
+pub fn start_reads(
+  lists: [List<Entry>],
+  start: Bound<Entry>,
+  end: Bound<Entry>,
+  expired: Set<Entry>?,
+) {
   claim never panics
 
   prepared = tournament.prepare(lists, by_key)
-  expect_sound(prepared.keep_all(start, end).cursor)
-  expect_sound(prepared.keep_newest(start, end, is_marker).cursor)
-  expect_sound_to_combine(prepared.combine(start, end))
+  expect_sound(prepared.keep_all(start, end, test_for(expired)).cursor)
+  expect_sound(prepared.keep_newest(start, end, is_marker, test_for(expired)).cursor)
+  expect_sound_to_combine(prepared.combine(start, end, test_for(expired)))
 }
 
 fn expect_sound(cursor: Cursor<Entry>) {
@@ -208,6 +264,7 @@ proof fn is_the_range(
   lists: [List<Entry>],
   start: Bound<Entry>,
   end: Bound<Entry>,
+  expired: Set<Entry>?,
 ) {
   require has_true_sources(joined, lists), is_stably_sorted(joined, lists, by_key)
   require has_true_sources(whole, lists), is_stably_sorted(whole, lists, by_key)
@@ -215,12 +272,12 @@ proof fn is_the_range(
     (times_in(joined, source) > 0)
       == (times_in(whole, source) > 0
         and is_in(lists, source)
-        and is_in_range(lists[source.list][source.position].key, start, end))
+        and is_wanted(lists[source.list][source.position], start, end, expired))
   }
 
-  claim joined == whole.filter(each => is_in_range(each.item.key, start, end))
+  claim joined == whole.filter(each => is_wanted(each.item, start, end, expired))
 
-  expected = whole.filter(each => is_in_range(each.item.key, start, end))
+  expected = whole.filter(each => is_wanted(each.item, start, end, expired))
   prove whole.strictly_sorted(by_key_and_age)
   prove every each in joined { expected.has(each) } by { prove whole.has(each) }
 
@@ -232,13 +289,16 @@ proof fn is_the_range(
 spec fn are_results<E>(
   combined: [Combined<Entry>],
   lists: [List<Entry>],
+  expired: Set<Entry>?,
   add: fn(edit Entry, Entry) fails E,
 ) -> Bool {
   every each in combined {
     each.sources.size >= 1
       and each.sources.strictly_sorted(is_older)
       and (every source: Source {
-        each.sources.has(source) == has_key(lists, source, each.item.key)
+        each.sources.has(source)
+          == (has_key(lists, source, each.item.key)
+            and not has_expired(lists[source.list][source.position], expired))
       })
       and is_fold(each.item, each.sources, lists, add)
   }
@@ -255,7 +315,7 @@ proof fn whole_has_results<E>(
   require is_grouped_by_key(whole, lists, by_key)
   require every source: Source { times_listed(whole, source) == Int(is_in(lists, source)) }
   require every each in whole { is_fold(each.item, each.sources, lists, add) }
-  claim are_results(whole, lists, add)
+  claim are_results(whole, lists, none, add)
 
   prove every each in whole { each.sources.strictly_sorted(is_older) }
 }
@@ -267,7 +327,7 @@ proof fn same_key_same_result<E>(
   lists: [List<Entry>],
   add: fn(edit Entry, Entry) fails E,
 ) {
-  require are_results(a, lists, add), are_results(b, lists, add)
+  require are_results(a, lists, none, add), are_results(b, lists, none, add)
   claim every one in a {
     every other in b { one.item.key != other.item.key or one == other }
   } by {
@@ -283,7 +343,7 @@ proof fn are_the_range_keys<E>(
   end: Bound<Entry>,
   add: fn(edit Entry, Entry) fails E,
 ) {
-  require are_results(joined, lists, add), joined.strictly_sorted(has_lower_key)
+  require are_results(joined, lists, none, add), joined.strictly_sorted(has_lower_key)
   require every source: Source {
     (any each in joined { each.sources.has(source) })
       == (is_in(lists, source) and is_in_range(lists[source.list][source.position].key, start, end))

@@ -27,19 +27,25 @@ internal spec fn is_piece<T>(
     }
 }
 
-// The same, for the entries that are their keys' newest and aren't markers.
+// The same, for the live entries.
+internal spec fn KeepAllRead.has_given(self, piece: [Merged<T>], was: Cursor<T>) -> Bool {
+  is_piece(piece, was, @cursor, source => was.is_live(source))
+}
+
+// The same, for the live entries that aren't markers, and have no newer entry, live or not.
 internal spec fn KeepNewestRead.has_given(self, piece: [Merged<T>], was: Cursor<T>) -> Bool {
   is_piece(
     piece,
     was,
     @cursor,
-    source => survives(was.checked.lists, source, was.checked.before, @is_deletion),
+    source => was.is_live(source)
+      and survives(was.checked.lists, source, was.checked.before, @is_deletion),
   )
 }
 
-// Whether the range has an entry here that hasn't been handed out.
+// Whether the range has a live entry here that hasn't been handed out.
 internal spec fn CombineRead.is_due(self, source: Source) -> Bool {
-  @cursor.is_left(source) or any at in 0..@waiting.size { @waiting[at].has(source) }
+  @cursor.is_due(source) or any at in 0..@waiting.size { @waiting[at].has(source) }
 }
 
 internal spec fn CombineRead.has_run_out(self) -> Bool {
@@ -63,7 +69,7 @@ internal spec fn CombineRead.is_sound(self) -> Bool {
     and @cursor.is_between_keys()
     and (if @previous is some(item) { @has_passed_key(item) })
     and every at in 0..@waiting.size {
-      is_whole_key(@waiting[at], lists, @cursor.checked.before)
+      is_whole_key(@waiting[at], lists, @cursor.checked.before, @cursor.is_expired)
         and @cursor.has_passed_key(lists[@waiting[at][0].list][@waiting[at][0].position])
         and every later in at + 1..@waiting.size {
           @waiting[later].size >= 1
@@ -77,16 +83,16 @@ internal spec fn CombineRead.is_sound(self) -> Bool {
     }
 }
 
-// Whether the item is what `add` builds from all the entries that have its key.
+// Whether the item is what `add` builds from all the live entries that have its key.
 internal spec fn is_result<T: Copy, E>(
   item: T,
   sources: [Source],
-  lists: [List<T>],
-  before: fn(T, T) -> Bool,
+  cursor: Cursor<T>,
   add: fn(edit T, T) fails E,
 ) -> Bool {
-  is_whole_key(sources, lists, before)
-    and are_tied(item, lists[sources[0].list][sources[0].position], before)
+  lists = cursor.checked.lists
+  is_whole_key(sources, lists, cursor.checked.before, cursor.is_expired)
+    and are_tied(item, lists[sources[0].list][sources[0].position], cursor.checked.before)
     and is_fold(item, sources, lists, add)
 }
 
