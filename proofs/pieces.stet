@@ -134,6 +134,38 @@ pub fn keep_newest_in_pieces(
   Outcome { pieces, rest }
 }
 
+// These say what must never happen to a user's data, without the whole merge.
+pub fn newest_unexpired(
+  lists: [List<Entry>],
+  start: Bound<Entry>,
+  end: Bound<Entry>,
+  expired: Set<Entry>,
+  size: Size,
+) -> List<Merged<Entry>> {
+  // Nothing that has expired comes out.
+  claim if succeeds {
+    every each in result { not expired.has(each.item) }
+  } by {
+    prove times_in(result, each.source) > 0
+  }
+
+  // Whatever has expired, nothing comes back that a newer entry deleted or replaced.
+  claim if succeeds {
+    every each in result {
+      every newer: Source {
+        if is_older(each.source, newer) { not has_key(lists, newer, each.item.key) }
+      }
+    }
+  } by {
+    prove times_in(result, each.source) > 0
+    prove is_newest(lists, each.source, by_key)
+  }
+
+  prepared = tournament.prepare(lists, by_key)
+  var reading = prepared.keep_newest(start, end, is_marker, is_listed(_, expired))
+  reading.next(size)
+}
+
 // This has the claims of `combine_by_pieces` proved for any `add`, even one that fails.
 pub fn combine_in_pieces(
   lists: [List<Entry>],
