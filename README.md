@@ -64,13 +64,37 @@ fn print_pages(lists: [List<Row>], first_key: Str) {
 | `prepared.combine(start, end)` | `next(count, add)` |
 | `prepared.keep_newest(start, end, is_deletion)` | `next(count)` |
 
-- However a read is cut into pieces, together they're the whole merge's results for the keys in its range. Positions count from the start of the whole list.
+- However a read is cut into pieces, together they're the whole merge's results for the keys in its range, unless it leaves out expired entries, as below. Positions count from the start of the whole list.
 - `prepare` makes the checks that a merge makes before its first item, and fails or panics as a merge would. It borrows the lists, so they can't change while it's in use, and a read borrows it.
 - `before` and `is_deletion` are kept, so **they have to be named functions** and not closures. To give one more arguments, write `by_column(_, _, 2)`. `add` can be any closure, as for the whole merge.
 - Each end is `:included(item)`, `:excluded(item)` or `:open`. Only the item's key counts, and it needn't be in any list. With falling keys the start is the larger, and a start after the end gives no results.
 - A piece has exactly `count` results unless the range runs out, and later pieces are empty. `count` is any Int from 0 up, and `Int.max_value()` gives the rest. Hidden entries and deleted keys don't count, and only `keep_all` may split a key between pieces.
 - `add` is only called for the keys of the piece that's asked for. If it fails, so does that request, and the read stays where it was. A smaller piece then gives the results ahead of the failing key, and calls `add` for them again.
 - **With a plain `<` on floats, a read may miss a NaN that the whole merge would catch.** A NaN bound panics wherever `prepare` would for such a key, and a read checks the entries that it passes as a merge does, so a panic may come after some pieces. But a NaN in the last part of a key or a bound, as in (sensor, NaN), may go unseen by a read that takes only some of the keys that it ties with. Such a key also ties with any bound for its sensor, and can mislead the search, so the read may get too many or too few of that sensor's entries. Give NaN a place in the order, as above.
+
+## Leaving expired entries out of a read
+Each of the three reads takes a last, optional argument, `is_expired`, and passes over the entries that it's true of. So the same prepared lists serve as the clock moves. The whole merges take no such test.
+
+```stet
+import local/tournament
+
+data Offer { key: Text, expires_at: Moment }
+
+fn by_key(a: Offer, b: Offer) -> Bool { a.key < b.key }
+fn has_expired(offer: Offer, now: Moment) -> Bool { offer.expires_at <= now }
+
+fn print_first_offers(lists: [List<Offer>]) {
+  prepared = tournament.prepare(lists, by_key)
+  var offers = prepared.keep_all(:open, :open, is_expired: has_expired(_, Clock.now()))
+  for offer in offers.next(100) { Console.print(offer.item.key) }
+}
+```
+
+- The test is kept for all the read's pieces, so it's a named function. Its other arguments, such as the time here, are worked out once, when the read starts, and the read keeps a copy of them.
+- An expired entry doesn't come out or count toward a piece's size, so a short piece still means the end. It does count toward positions.
+- With `combine`, it's no part of a total or of its sources, and `add` never sees it. A key whose entries have all expired gives no result.
+- **With `keep_newest`, a key whose newest entry has expired gives no result,** even if an older entry hasn't expired. That differs from stripping the lists first, which would bring back a value that was replaced, or a key whose marker has expired.
+- Starting the read costs no more, and each expired entry that's passed costs one replay. So one small piece can take long if many lie ahead of it.
 
 ## Speed
 bench/main.stet merges 500 lists of 10,000 items. On one machine, each merge took about 0.5 s with numbers as keys, and 1.3 s with text. Joining the lists and sorting them took 0.27 s and 1.8 s, so for plain numbers a sort is quicker. Besides the result, a merge keeps three numbers for each list, and one for each entry that has the current key.
@@ -91,9 +115,11 @@ The merges are generic, and a proof is checked for particular items and function
 
 **For reads of such records,** with any bounds and any sizes of piece:
 - `prepare` refuses exactly the unsorted inputs, and names the same list and position as a merge.
-- Under each rule, the pieces together equal the whole merge's results for the keys in the range, in order and sources included. Each piece is full until the range runs out. For `combine` that's with any `add`, where the read and the whole merge both return.
+- With no expiry test, under each rule, the pieces together equal the whole merge's results for the keys in the range, in order and sources included. Each piece is full until the range runs out. For `combine` that's with any `add`, where the read and the whole merge both return.
+- With any expiry test, `keep_all` and `keep_newest` give exactly those of the same results that haven't expired. So expiry never brings back a replaced value or a deleted key.
+- With any expiry test, a combining read that returns gives one result, in order, for each key in the range that has an unexpired entry. Its sources are exactly the key's unexpired entries, oldest first, and its item is what `add` builds from those. Under each rule, pieces are still full until the range runs out.
 - A request in which `add` fails uses nothing up: the same entries are still to come.
-- Preparing, starting a read and each request end. None of them panics, except that this isn't proved of a combining read's requests.
+- Preparing, starting a read and each request end. None of them panics if the expiry test doesn't, except that this isn't proved of a combining read's requests.
 
 **For any comparison of Ints, however inconsistent,** if a result comes back:
 - Every source is true, `keep_all` and `combine` lose and repeat no entry, and `combine` builds its items as above.
@@ -114,8 +140,9 @@ The merges' own claims are also proved for the numbers and text that the demo an
 - That a NaN in a key's last part is caught, if the keys that it ties with aren't all equal.
 - That whatever the comparison, a result from `keep_all` has no item before the previous one, and `keep_newest` only loses an entry to a newer one that ties with it.
 - The cost of a read: its comparisons on 500 lists of 10,000 and in pieces of one, all its work on 20,000 lists, even with failing requests, and that preparing copies no item.
-- That a read calls `add` only for the piece that's asked for, and that a combining read doesn't panic without cause.
-- That a read catches a NaN bound, and that it catches a bad comparison or a changed key wherever its pieces are cut.
+- That an expiry test adds no comparison to starting a read, and that passing an expired entry costs no more than passing another.
+- That a read calls `add` only for the piece that's asked for and never with an expired entry, and that a combining read doesn't panic without cause.
+- That a read catches a NaN bound or an expired NaN, and that it catches a bad comparison or a changed key wherever its pieces are cut.
 - The tests also compare each merge and each kind of read with a plain model, on generated lists and on a million entries.
 
 **Checked at run time,** with a panic: that `add` hasn't changed a key, that `before` doesn't put a list's first item or a bound before itself or two neighbors each before the other, that no key or bound ties with both of two keys that were found to differ, as a NaN would, and the bracket's own indexes.

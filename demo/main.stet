@@ -1,9 +1,9 @@
 // Merges three days of a warehouse's stock records, each sorted by part, in each of the three ways.
-// Then reads some of them a page at a time.
+// Then reads some of them a page at a time, and leaves out those that have expired.
 import tournament { Source }
 
-// A record with no count says that the part is no longer stocked.
-data Record { part: Text, count: Int? }
+// A record with no count says that the part is no longer stocked. Some are only good until a day.
+data Record { part: Text, count: Int?, last_day: Int? = none }
 
 const days: List<Text> = ["monday", "tuesday", "wednesday"]
 const page_size = 3
@@ -11,6 +11,8 @@ const page_size = 3
 fn by_part(a: Record, b: Record) -> Bool { a.part < b.part }
 
 fn is_deleted(record: Record) -> Bool { record.count is none }
+
+fn has_expired(record: Record, today: Int) -> Bool { record.last_day is some(day) and day < today }
 
 fn keep_peak(edit peak: Record, next: Record) {
   if next.count is some(n) { peak.count = max(n, peak.count else n) }
@@ -27,7 +29,7 @@ fn main() {
   lists: List<List<Record>> = [
     [Record { part: "bolt", count: 40 }, Record { part: "nut", count: 15 }],
     [Record { part: "bolt", count: none }, Record { part: "nut", count: none }],
-    [Record { part: "nut", count: 8 }, Record { part: "washer", count: 70 }],
+    [Record { part: "nut", count: 8, last_day: 4 }, Record { part: "washer", count: 70 }],
   ]
 
   Console.print("Every record:")
@@ -73,4 +75,10 @@ fn show_reads(lists: [List<Record>]) {
   Console.print("The most nuts that were ever in stock:")
   var peaks = prepared.combine(:included(nut), :included(nut))
   for peak in peaks.next(1, keep_peak) { Console.print(describe(peak.item, peak.sources)) }
+
+  for today in 4..=5 {
+    Console.print("In stock on day {today}, by the records that are still good:")
+    var good = prepared.keep_newest(:open, :open, is_deleted, has_expired(_, today))
+    for merged in good.next(page_size) { Console.print(describe(merged.item, [merged.source])) }
+  }
 }

@@ -31,6 +31,11 @@ test "the demo shows each way to merge and to read" {
       washer 70, from wednesday[1]
     The most nuts that were ever in stock:
       nut 15, from monday[1], tuesday[1], wednesday[0]
+    In stock on day 4, by the records that are still good:
+      nut 8, from wednesday[0]
+      washer 70, from wednesday[1]
+    In stock on day 5, by the records that are still good:
+      washer 70, from wednesday[1]
 
     """
 }
