@@ -310,7 +310,6 @@ proof fn is_the_range(
   claim joined == whole.filter(each => is_wanted(each.item, start, end, expired))
 
   expected = whole.filter(each => is_wanted(each.item, start, end, expired))
-  prove whole.strictly_sorted(by_key_and_age)
   prove every each in joined { expected.has(each) } by { prove whole.has(each) }
 
   prove every each in expected { joined.has(each) } by { prove times_in(whole, each.source) > 0 }
