@@ -126,9 +126,9 @@ pub fn Cursor.new(
   Cursor { checked, bracket, ends, is_expired }
 }
 
-// With no test, nothing expires.
-pub fn Cursor.has_expired(self, item: T) -> Bool {
-  @is_expired is some(is_expired) and is_expired(item)
+// With no test, nothing expires, and the item isn't even looked up.
+pub fn Cursor.has_expired(self, source: Source) -> Bool {
+  @is_expired is some(is_expired) and is_expired(item_at(@checked.lists, source))
 }
 
 // Returns where the next item is and moves past it, or returns none if the range has run out.
@@ -210,7 +210,7 @@ fn Cursor.pop_live(edit self) -> Source? {
       }
     }
 
-    if not @has_expired(item_at(@checked.lists, source)) { return source }
+    if not @has_expired(source) { return source }
   }
 
   none
@@ -238,7 +238,8 @@ pub fn Cursor.pop_key(edit self) -> List<Source>? {
       and @has_passed_key(@checked.lists[popped[0].list][popped[0].position])
   }
 
-  first = try @pop_live()
+  // Going through `pop_live` would slow a read with no test by up to 2%.
+  first = try if @is_expired is none { @pop() } else { @pop_live() }
   oldest = item_at(@checked.lists, first)
   var sources: List<Source> = [first]
   while @next_ties_with(oldest) and @pop() is some(source) {
@@ -267,7 +268,7 @@ pub fn Cursor.pop_key(edit self) -> List<Source>? {
       }
     }
 
-    if not @has_expired(item_at(@checked.lists, source)) { sources.push(source) }
+    if not @has_expired(source) { sources.push(source) }
   }
 
   sources

@@ -63,7 +63,7 @@ pub fn KeepAllRead.next<T: Copy>(edit self, count: Int) -> List<Merged<T>> {
     invariant if was.is_ready() { @has_given(piece, was) }
 
     item = item_at(@cursor.checked.lists, source)
-    if not @cursor.has_expired(item) { piece.push(Merged { item, source }) }
+    if not @cursor.has_expired(source) { piece.push(Merged { item, source }) }
   }
 
   piece
@@ -121,7 +121,7 @@ pub fn KeepNewestRead.next<T: Copy>(edit self, count: Int) -> List<Merged<T>> {
       is_hidden != is_newest(was.checked.lists, source, was.checked.before)
     }
 
-    if not is_hidden and not @cursor.has_expired(item) and not @is_deletion(item) {
+    if not is_hidden and not @cursor.has_expired(source) and not @is_deletion(item) {
       piece.push(Merged { item, source })
     }
   }
