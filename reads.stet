@@ -62,6 +62,10 @@ pub fn KeepAllRead.next<T: Copy>(edit self, count: Int) -> List<Merged<T>> {
     invariant identical(@cursor.is_expired, was.is_expired)
     invariant if was.is_ready() { @has_given(piece, was) }
 
+    // Without these, proving that a request can't panic takes a long search.
+    invariant identical(@cursor.checked, was.checked) and piece.size <= count
+    invariant if was.is_ready() { @cursor.is_ready() }
+
     item = item_at(@cursor.checked.lists, source)
     if not @cursor.has_expired(source) { piece.push(Merged { item, source }) }
   }
