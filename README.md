@@ -102,39 +102,44 @@ bench/main.stet merges 500 lists of 10,000 items. On one machine, each merge too
 On a slower machine, where a merge took 0.75 s and 2.3 s, preparing those lists took 0.02 s and 0.12 s. Starting a read and taking 100 results then took 0.13 ms and 0.5 ms, and reading everything in pieces of one took 0.9 s and 2.6 s. A read keeps one more number for each list. One that combines also keeps a copy of its last item, and after a failure, the sources of the keys that it hasn't handed out.
 
 ## What's proved
-The merges are generic, and a proof is checked for particular items and functions, which proved.stet and proofs/ supply. For your own, put a claim on the function that calls the merge, as slow/importer.sh does. With text keys, `never panics` for `combine` takes `stet prove --thorough`.
+A proof is checked for particular items and functions, so each heading below says which keys it covers, and whether it's about whole merges or reads. The proofs are in proved.stet and proofs/. What's said of `add` is for one that uses no port and edits only its total.
 
-**For records that are compared by an Int key:**
+**For whole merges of records, compared by `<` on an Int key:**
 - Each merge refuses exactly the unsorted inputs, and names the first such list and its first offending position.
 - `keep_all` gives the same result as a stable sort of the lists joined end to end, sources included.
 - `keep_newest` gives each key's newest entry unless that's a marker, in order and with its true source, and nothing else. So a marker never hides an entry from a newer list, and a deleted key never comes back.
 - `combine` lists every entry once among its results' sources, grouped by key, with the groups in order and each group oldest first.
 - Each item from `combine` is its key's oldest entry with every later one added, once each and in order, so there's no result if `add` fails. With an `add` that sums, each total is the exact sum of that key's entries.
-- Whatever `add` does to a key, a result that comes back has its sources' keys, in order. That's because a changed key panics.
-- Each merge ends, and doesn't panic if `add` keeps the key and doesn't panic itself. One step is left out: that `keep_all` can add up the lists' sizes without overflow.
+- Whatever `add` does to a key, the items that come back have their sources' keys and are in order. That's checked on every call, and a changed key panics.
+- Each merge ends, and doesn't panic if `add` keeps the key and your own functions don't panic. One step is left out: that `keep_all` can add up the lists' sizes without overflow.
 
 **For reads of such records,** with any bounds and any sizes of piece:
 - `prepare` refuses exactly the unsorted inputs, and names the same list and position as a merge.
-- With no expiry test, under each rule, the pieces together equal the whole merge's results for the keys in the range, in order and sources included. Each piece is full until the range runs out. For `combine` that's with any `add`, where the read and the whole merge both return.
-- With any expiry test, `keep_all` and `keep_newest` give exactly those of the same results that haven't expired. So expiry never brings back a replaced value or a deleted key.
-- With any expiry test, a combining read that returns gives one result, in order, for each key in the range that has an unexpired entry. Its sources are exactly the key's unexpired entries, oldest first, and its item is what `add` builds from those. Under each rule, pieces are still full until the range runs out.
+- Each piece is full until the range runs out, with or without an expiry test.
+- With no expiry test, the pieces together equal the whole merge's results for the keys in the range, in order and sources included. For `combine` that's with any `add`, if neither the read nor the whole merge fails or panics.
+- With any expiry test, `keep_all` and `keep_newest` give those same results, less the ones that have expired. So when the newest wins, expiry never brings back a replaced value or a deleted key.
+- With any expiry test, `combine` gives one result, in order, for each key in the range that has an unexpired entry. Its sources are exactly the key's unexpired entries, oldest first, and its item is what `add` builds from those.
 - A request in which `add` fails uses nothing up: the same entries are still to come.
-- Preparing, starting a read and each request end. None of them panics if the expiry test doesn't, except that this isn't proved of a combining read's requests.
+- Preparing, starting a read and each request end, and don't panic unless your own functions do. For two kinds of request, not panicking is only tested: a combining read's, and one with a `count` above 2^56, such as `Int.max_value()`.
 
-**For any comparison of Ints, however inconsistent,** if a result comes back:
-- Every source is true, `keep_all` and `combine` lose and repeat no entry, and `combine` builds its items as above.
+**For whole merges with any comparison of Ints, however inconsistent,** if a result comes back:
+- Every source is true, and `keep_all` and `combine` lose and repeat no entry.
+- Each item from `combine` is what `add` builds from the sources that it lists. That those have one key, or are oldest first, isn't proved here.
 - Each item from `combine` is strictly after the previous one, because that's checked on every call. Nothing else is proved about order, or about which entries a marker hides.
-- The comparison put no list's first item before itself, as `<=` would.
+- The comparison put no list's first item before itself, as `<=` would. That's checked on every call too.
 
-**For keys that are one float:**
-- With a plain `<`, no merge returns a result for lists that hold a NaN, if some key differs from the very first key or from the previous one, with the lists joined end to end. Otherwise a NaN can get through (see NOTES.md).
+**For whole merges whose key is one float:**
+- With a plain `<`, lists that hold a NaN give no result if, joined end to end, they have two different numbers side by side, or start with a number and have a different one anywhere. That's checked on every call. Otherwise a NaN can get through and replace a number, as when the lists are `1.0` and `NaN` and the newest wins.
 - With a plain `<`, the keys from `combine` strictly rise even if `add` makes one NaN, because that's checked on every call.
-- With the comparison above that sorts NaN last, or with `<` and no NaN, `keep_newest` doesn't panic, and keeps exactly the newest entries that aren't markers.
-- With the comparison that sorts NaN last, `keep_all` gives the numbers in order and then the NaNs, and `combine` only combines entries with the same key. Neither panics, with an `add` that does nothing and apart from the sum of sizes.
+- With the comparison that sorts NaN last (near the top of this page), or with `<` and no NaN, `keep_newest` doesn't panic, and keeps exactly the newest entries that aren't markers.
+- With the comparison that sorts NaN last, `keep_all` gives the numbers in order and then the NaNs, and `combine` only combines entries with the same key. Neither panics, but that's proved only for an `add` that does nothing, and leaves out `keep_all`'s adding up of sizes.
 
-The merges' own claims are also proved for the numbers and text that the demo and the benchmark use, for calls that don't panic. What `combine` builds isn't proved for an `add` that uses a port or edits anything but its total.
+**For whole merges of text,** as the demo and the benchmark call them: a merge that doesn't panic refuses exactly the unsorted inputs, and otherwise gives the right entries, in order and with true sources. The proof takes it as given that `<` on text is a consistent order.
+
+**To prove that a merge of your own items doesn't panic,** put `claim never panics` on the function that calls it, as slow/importer.sh does. For `keep_all`, write `never panics except [prelude.Slice.sum]`. With text keys, `never panics` for `combine` takes `stet prove --thorough`.
 
 **Only tested:**
+- That a read's pieces add up to the whole merge's results if the keys are text or fall. Nothing is proved of reads with float keys.
 - The cost of each merge: its comparisons, on five shapes of input, and all its work on 20,000 lists.
 - That the failure which reaches the caller is `add`'s own, and that every list is checked before `add` is first called.
 - That a NaN in a key's last part is caught, if the keys that it ties with aren't all equal.
