@@ -1,0 +1,31 @@
+// Replacing some files by their merge, as README.md says to, changes no later read.
+import tournament { prepare }
+import ./rows { Row, by_letter, has_expired, is_marker, rows }
+
+fn is_never_a_marker(_row: Row) -> Bool { false }
+
+// README.md only says to keep the markers, so this leaves out what has expired by now.
+fn merge_files(edit files: List<List<Row>>, first: Size, end: Size, now: Int) {
+  prepared = prepare(files[first..end], by_letter)
+  var reading = prepared.keep_newest(:open, :open, is_never_a_marker, has_expired(_, now))
+  merged = reading.next(Int.max_value()).map(row => row.item)
+  files.remove_range(first, end)
+  files.insert(first, merged)
+}
+
+fn read_at(files: [List<Row>], now: Int) -> List<Row> {
+  prepared = prepare(files, by_letter)
+  var reading = prepared.keep_newest(:open, :open, is_marker, has_expired(_, now))
+  reading.next(Int.max_value()).map(row => row.item)
+}
+
+test "a deleted key or a replaced value doesn't come back when the newer files are merged" {
+  (middle, at_time_4) = each(("ax/5", "b3"), ("a2/5", "a2/5 b3"))
+  var files = rows(["a1", middle, "b3"])
+  expected = rows([at_time_4, "b3"])
+  expect [read_at(files, 4), read_at(files, 5)] == expected
+
+  merge_files(edit files, 1, 3, now: 5)
+  expect files.size == 2
+  expect [read_at(files, 5), read_at(files, 4)] == expected.reversed()
+}
