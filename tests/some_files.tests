@@ -1,5 +1,6 @@
 // Replacing some files by their merge, as README.md says to, changes no later read.
 import tournament { prepare }
+import ./model { Key }
 import ./rows { Row, by_letter, has_expired, is_marker, rows }
 
 fn is_never_a_marker(_row: Row) -> Bool { false }
@@ -28,4 +29,29 @@ test "a deleted key or a replaced value doesn't come back when the newer files a
   merge_files(edit files, 1, 3, now: 5)
   expect files.size == 2
   expect [read_at(files, 5), read_at(files, 4)] == expected.reversed()
+}
+
+type Time = Int where 0 <= it <= 3
+
+data Drawn { key: Key, value: u8?, expires_at: Time? }
+
+fn sorted_file(drawn: [Drawn]) -> List<Row> {
+  drawn.sorted_by(each => each.key).map(each => {
+    Row { key: "{each.key}", value: each.value.map(Int), expires_at: each.expires_at.map(Int) }
+  })
+}
+
+test "whichever neighbors are merged, and however often, a read gives the same at any time" (
+  drawn: List<List<Drawn>>,
+  merges: List<(u8, u8)>,
+  now: Time,
+) {
+  original = drawn.map(sorted_file)
+  var files = copy original
+  for (skipped, taken) in merges {
+    first = skipped % (files.size + 1)
+    merge_files(edit files, first, first + taken % (files.size - first + 1), now)
+  }
+
+  for time in -1..=3 { expect read_at(files, time) == read_at(original, time) }
 }
