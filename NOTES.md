@@ -1,8 +1,5 @@
 # Notes
 
-## Open questions about the spec
-- **When the newest wins and a key's newest entry has expired, should an older one that hasn't come out?** Here it doesn't, and the key gives no result: at time 5, `a1` and a newer `a2/5` or `ax/5` give nothing. The ticket on expiry has no such case. Stripping the lists first, which its test replaces, would give `a1`. But that brings back a replaced value or a deleted key, which rule 4 forbids, and the ticket doesn't change that rule.
-
 ## Rules that must always hold
 Where rules 1, 3 to 6 and 9 speak of order or of equal keys, those are whatever the comparison says. That it's a consistent order is the caller's duty, as for any sort, and there's no key function. Rule 8 is for a NaN, with which `<` isn't one. A read with an expiry test leaves out what rule 13 says, and rules 1, 5 and 9 hold of the rest.
 
@@ -19,6 +16,7 @@ Where rules 1, 3 to 6 and 9 speak of order or of equal keys, those are whatever 
 11. A read only goes by the lists and the comparison that were checked, and no read disturbs another.
 12. My program can prove that the three whole merges don't panic.
 13. No entry that my read's test takes for expired reaches me, alone, in a total or among its sources, and my combining function never sees one. A key whose entries have all expired gives no result. I get the same results however I cut the read into pieces.
+14. Replacing some of my files by their merge never changes the keys and values that I read later when the newest wins, at any time, if that merge takes neighbors in age, keeps the markers and has no expiry test.
 
 ## Other rules
 - Lists and positions count from 0, and a read's positions count from the start of the whole list, expired entries included.
@@ -28,7 +26,7 @@ Where rules 1, 3 to 6 and 9 speak of order or of equal keys, those are whatever 
 - Preparing makes the checks that a merge makes before its first item, on every list in full, and copies no item.
 - A range's start and end follow the comparison's order. A start after the end gives no results, and is no error.
 - A read's expiry test is given when it starts, and holds for all its pieces. The whole merges take none.
-- When the newest wins, an expired entry or marker still hides the older entries for its key.
+- When the newest wins, an expired entry or marker still hides the older entries for its key, so the key gives no result.
 - Hidden entries, expired entries and deleted keys don't count toward a piece's size. Only a read that keeps everything may split a key between pieces. Asking for a negative number of results is the caller's bug, and panics.
 - Each item is checked against its neighbors as it comes out, even with keys that can't go wrong. That's worth the tenth that it adds to a merge's time. A read makes the same checks on the entries that it passes, expired or not, wherever its pieces are cut, so a panic may come after some pieces.
 - A comparison that puts a list's first item or a bound before itself, as `<=` does, is the caller's bug, and panics. So does one that puts two neighbors in the merge each before the other.

@@ -33,8 +33,29 @@ That prints `b is from list 1, position 1`. demo/main.stet shows all three merge
 - If a list isn't sorted, the call fails with `Unsorted { list, position }`, for the first such list and its first item that comes before the previous one.
 - If `add` fails, `combine` fails with the same failure. So if `add` makes a merge of its own, catch its `Unsorted` there and fail with another type, or it will seem to be about the outer lists.
 - If the items borrow, as a `Str` does, `add` can't store a borrow from `next` in the total. Give such a field a type that owns its value.
-- **If you merge only some of your files,** the markers still have to hide entries in the older ones. Pass `_ => false` for `is_deletion`, which keeps the markers that win.
 - The lists are only read, and the result holds copies of their items.
+
+## Merging only some of your files
+**A merge of only some files takes neighbors in age, keeps the markers, and has no expiry test.** The package can't know that you have other files, so it doesn't check this.
+
+A marker or an expired entry still has to hide its key in the older files. If the merge drops it, the deleted or replaced value comes back. And the result has just one place in the order, so a file that was skipped could lose to entries that are older than it, or beat ones that are newer.
+
+```stet
+import local/tournament
+
+data Row { key: Text, value: Int?, expires_at: Moment }
+
+fn by_key(a: Row, b: Row) -> Bool { a.key < b.key }
+
+// Replaces the files from `first` up to `end` by their merge.
+fn merge_files(edit files: List<List<Row>>, first: Size, end: Size) {
+  // With `_ => false` for `is_deletion`, the markers that win are kept.
+  merged = tournament.keep_newest(files[first..end], by_key, _ => false)
+  files.remove_range(first, end)
+  files.insert(first, merged.map(row => row.item))
+}
+```
+When the newest wins, a read then gives the same keys and values as before, at any time. Only their sources change.
 
 ## Reading a range, a piece at a time
 To get one key, or the next hundred from some key on, check the lists once with `prepare`. Then each read costs a search in each list, and one replay for each entry that it passes.
@@ -74,6 +95,8 @@ fn print_pages(lists: [List<Row>], first_key: Str) {
 
 ## Leaving expired entries out of a read
 Each of the three reads takes a last, optional argument, `is_expired`, and passes over the entries that it's true of. So the same prepared lists serve as the clock moves. The whole merges take no such test.
+
+**Don't use an expiry test to merge only some of your files,** or deleted and replaced values can come back. See [Merging only some of your files](#merging-only-some-of-your-files).
 
 ```stet
 import local/tournament
@@ -148,6 +171,7 @@ A proof is checked for particular items and functions, so each heading below say
 - That an expiry test adds no comparison to starting a read, and that passing an expired entry costs no more than passing another.
 - That a read calls `add` only for the piece that's asked for and never with an expired entry, and that a combining read doesn't panic without cause.
 - That a read catches a NaN bound or an expired NaN, and that it catches a bad comparison or a changed key wherever its pieces are cut.
+- That replacing some files by their merge, as shown above, changes no key or value that's read when the newest wins.
 - The tests also compare each merge and each kind of read with a plain model, on generated lists and on a million entries.
 
 **Checked at run time,** with a panic: that `add` hasn't changed a key, that `before` doesn't put a list's first item or a bound before itself or two neighbors each before the other, that no key or bound ties with both of two keys that were found to differ, as a NaN would, and the bracket's own indexes.

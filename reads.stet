@@ -82,7 +82,8 @@ pub type KeepNewestRead<T> {
 // kept for all its pieces, so it has to be a named function.
 //
 // If a key's newest entry has expired, the key is left out. Going back to an older entry would
-// bring back a value that was replaced or deleted.
+// bring back a value that was replaced or deleted. So would replacing only some of your lists by
+// what a read with an expiry test gives.
 pub fn Prepared.keep_newest(
   self,
   start: Bound<T>,

@@ -73,8 +73,8 @@ pub fn keep_all<T: Copy>(lists: [List<T>], before: fn(T, T) -> Bool) -> List<Mer
 // Merges the lists and keeps only the newest entry for each key. A later list is newer, and so is
 // a later position in one list. If the newest entry is a deletion marker, its key is left out.
 //
-// If there are older lists that aren't part of this merge, the markers still have to hide their
-// entries. Pass `_ => false` to keep the markers that win, and drop them in the last merge.
+// A merge of only some of your lists has to take neighbors in age, and keep the markers and the
+// expired entries, which still hide older ones. Pass `_ => false` to keep the markers that win.
 pub fn keep_newest<T: Copy>(
   lists: [List<T>],
   before: fn(T, T) -> Bool,

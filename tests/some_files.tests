@@ -3,15 +3,11 @@ import tournament { prepare }
 import ./model { Key }
 import ./rows { Row, by_letter, has_expired, is_marker, rows }
 
-fn is_never_a_marker(_row: Row) -> Bool { false }
-
-// README.md only says to keep the markers, so this leaves out what has expired by now.
-fn merge_files(edit files: List<List<Row>>, first: Size, end: Size, now: Int) {
-  prepared = prepare(files[first..end], by_letter)
-  var reading = prepared.keep_newest(:open, :open, is_never_a_marker, has_expired(_, now))
-  merged = reading.next(Int.max_value()).map(row => row.item)
+// This is README.md's function.
+fn merge_files(edit files: List<List<Row>>, first: Size, end: Size) {
+  merged = tournament.keep_newest(files[first..end], by_letter, _ => false)
   files.remove_range(first, end)
-  files.insert(first, merged)
+  files.insert(first, merged.map(row => row.item))
 }
 
 fn read_at(files: [List<Row>], now: Int) -> List<Row> {
@@ -26,9 +22,9 @@ test "a deleted key or a replaced value doesn't come back when the newer files a
   expected = rows([at_time_4, "b3"])
   expect [read_at(files, 4), read_at(files, 5)] == expected
 
-  merge_files(edit files, 1, 3, now: 5)
+  merge_files(edit files, 1, 3)
   expect files.size == 2
-  expect [read_at(files, 5), read_at(files, 4)] == expected.reversed()
+  expect [read_at(files, 4), read_at(files, 5)] == expected
 }
 
 type Time = Int where 0 <= it <= 3
@@ -44,13 +40,12 @@ fn sorted_file(drawn: [Drawn]) -> List<Row> {
 test "whichever neighbors are merged, and however often, a read gives the same at any time" (
   drawn: List<List<Drawn>>,
   merges: List<(u8, u8)>,
-  now: Time,
 ) {
   original = drawn.map(sorted_file)
   var files = copy original
   for (skipped, taken) in merges {
     first = skipped % (files.size + 1)
-    merge_files(edit files, first, first + taken % (files.size - first + 1), now)
+    merge_files(edit files, first, first + taken % (files.size - first + 1))
   }
 
   for time in -1..=3 { expect read_at(files, time) == read_at(original, time) }
