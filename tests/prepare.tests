@@ -1,6 +1,6 @@
 // Preparing panics if merging any one of the lists alone would.
-import tournament { Unsorted, prepare }
-import ./misuse { Sample, by_sensor_and_time, nan, no_order, panic_of, sample }
+import tournament { Unsorted, keep_all, prepare }
+import ./misuse { Digit, Sample, by_sensor_and_time, nan, no_order, panic_of, sample }
 
 // Sensor 0 at time 0, and then sensor 1 at each of these times.
 fn with_times(times: [F64]) -> List<Sample> {
@@ -26,4 +26,53 @@ test "a NaN that the comparison gives a place is prepared, and a read loses noth
   prepared = prepare(lists, with_nan_last)
   var reading = prepared.keep_all(:open, :excluded(sample(1, 3.0)))
   expect reading.next(9).map(each => each.item) == with_times([1.0, 2.0])
+}
+
+// Drops the items that come before the previous one, and those that come before themselves.
+fn in_order<T: Copy>(items: [T], before: fn(T, T) -> Bool) -> List<T> {
+  var kept = List<T>()
+  for item in items {
+    if not before(item, item) and not before(item, kept.last() else item) { kept.push(item) }
+  }
+
+  kept
+}
+
+fn expect_panic_of_a_merge<T: Copy + Owned>(drawn: [List<T>], take before: fn(T, T) -> Bool) {
+  lists = drawn.map(items => in_order(items, before))
+  preparing = panic_of(() => _ = prepare(lists, before))
+  alone = lists.filter_map(items => panic_of(() => _ = keep_all([items], before)))
+  if not alone.is_empty() {
+    expect preparing == alone[0]
+  } else if preparing is not none {
+    expect preparing == panic_of(() => _ = keep_all(lists, before))
+  }
+}
+
+test "preparing panics if one list's merge would, and only if some merge would, with any NaNs" (
+  drawn: List<List<(Bool, Digit?)>>,
+) {
+  lists = drawn.map(keys => keys.map(((is_second, time)) => {
+    sample(Int(is_second), time.map(F64) else nan)
+  }))
+
+  expect_panic_of_a_merge(lists, by_sensor_and_time)
+}
+
+type Key = Int where 0 <= it <= 4
+
+// Whether each key is before each. Every comparison of five keys is one of these.
+type Table = [[Bool; 5]; 5]
+
+fn by_table(a: Key?, b: Key?, table: Table) -> Bool {
+  high = b else return false
+  low = a else return true
+  table[low][high]
+}
+
+test "the same goes for any comparison at all" (drawn: List<List<Key>>, table: Table) {
+  // This key is before all the others, so trying them against it shows nothing.
+  lowest: List<Key?> = [none]
+  lists = [lowest] + drawn.map(keys => keys.map(key => some(key)))
+  expect_panic_of_a_merge(lists, by_table(_, _, table))
 }
