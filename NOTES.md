@@ -10,7 +10,7 @@ Where rules 1, 3 to 6 and 9 speak of order or of equal keys, those are whatever 
 5. When equal keys are combined, each key comes out once, and every entry is counted once, oldest first.
 6. An unsorted input is never merged or prepared. I'm told its list and first offending position, and sorted inputs are never refused.
 7. Each entry that's passed, expired or not, costs one replay of the winner's path, and not a look at every list, even in pieces of one. Starting a read costs a search in each list, and no walk, even over expired entries.
-8. A NaN is never merged if the other keys that it ties with aren't all equal, whether the float is my whole key or its last part. One exception takes several NaNs: the first of those entries to come out is a NaN, and NaNs also separate every two that differ. The other is a read: a NaN in the last part of a key or a bound may go unseen if the read takes only some of the keys that it ties with.
+8. A NaN is never merged if the other keys that it ties with aren't all equal, whether the float is my whole key or its last part. One exception takes several NaNs: the first of those entries to come out is a NaN, and NaNs also separate every two that differ. The other is a read: a NaN in the last part of a bound, or of a key whose list would be merged alone without a panic, may go unseen if the read takes only some of the keys that it ties with.
 9. However I cut a read into pieces, together they're exactly the whole merge's results for the keys in my range, in the same order and with the same sources.
 10. A piece has exactly as many results as I asked for, unless the range runs out. A request that fails leaves the read where it was.
 11. A read only goes by the lists and the comparison that were checked, and no read disturbs another.
@@ -23,7 +23,7 @@ Where rules 1, 3 to 6 and 9 speak of order or of equal keys, those are whatever 
 - The last list is the newest. A list may repeat a key, and the later position is newer. So a marker hides the equal entries before it in its own list, and not those after it.
 - A deletion marker that wins doesn't come out.
 - If several lists are unsorted, the lowest-numbered is reported. The offending position is that of the item which comes before the previous one.
-- Preparing makes the checks that a merge makes before its first item, on every list in full, and copies no item.
+- Preparing makes the checks that a merge makes before its first item, on every list in full, and copies no item. If all the lists are sorted, it also panics as a merge of any one of them alone would over the comparison.
 - A range's start and end follow the comparison's order. A start after the end gives no results, and is no error.
 - A read's expiry test is given when it starts, and holds for all its pieces. The whole merges take none.
 - When the newest wins, an expired entry or marker still hides the older entries for its key, so the key gives no result.
@@ -31,7 +31,7 @@ Where rules 1, 3 to 6 and 9 speak of order or of equal keys, those are whatever 
 - Each item is checked against its neighbors as it comes out, even with keys that can't go wrong. That's worth the tenth that it adds to a merge's time. A read makes the same checks on the entries that it passes, expired or not, wherever its pieces are cut, so a panic may come after some pieces.
 - A comparison that puts a list's first item or a bound before itself, as `<=` does, is the caller's bug, and panics. So does one that puts two neighbors in the merge each before the other.
 - A key or a bound that's found to tie with two keys that differ, as a NaN does, panics. If a list is also unsorted, that's reported instead. If all other keys are equal, a NaN passes for that key, and a NaN marker hides it.
-- A bound is checked when its read starts, even if the range is empty. A NaN there panics wherever preparing would have panicked for such a key.
+- A bound is checked when its read starts, even if the range is empty. A NaN there panics wherever preparing would have panicked for such a key in a list of its own.
 - Every list is checked for order before the caller's combining function is first called. A panic for the comparison may come after some calls.
 - The combining function's failure is passed on as it is, even an `Unsorted` from a merge of its own.
 - A read's combining function is given with each request. If it changes between pieces, each key is still built by just one.

@@ -86,12 +86,13 @@ fn print_pages(lists: [List<Row>], first_key: Str) {
 | `prepared.keep_newest(start, end, is_deletion)` | `next(count)` |
 
 - However a read is cut into pieces, together they're the whole merge's results for the keys in its range, unless it leaves out expired entries, as below. Positions count from the start of the whole list.
-- `prepare` makes the checks that a merge makes before its first item, and fails or panics as a merge would. It borrows the lists, so they can't change while it's in use, and a read borrows it.
+- `prepare` makes the checks that a merge makes before its first item, and fails or panics as a merge would. If the lists are sorted, it also panics wherever a merge of any one of them alone would panic over the comparison. That takes a few comparisons for each entry, and copies no item. It borrows the lists, so they can't change while it's in use, and a read borrows it.
 - `before` and `is_deletion` are kept, so **they have to be named functions** and not closures. To give one more arguments, write `by_column(_, _, 2)`. `add` can be any closure, as for the whole merge.
 - Each end is `:included(item)`, `:excluded(item)` or `:open`. Only the item's key counts, and it needn't be in any list. With falling keys the start is the larger, and a start after the end gives no results.
 - A piece has exactly `count` results unless the range runs out, and later pieces are empty. `count` is any Int from 0 up, and `Int.max_value()` gives the rest. Hidden entries and deleted keys don't count, and only `keep_all` may split a key between pieces.
 - `add` is only called for the keys of the piece that's asked for. If it fails, so does that request, and the read stays where it was. A smaller piece then gives the results ahead of the failing key, and calls `add` for them again.
-- **With a plain `<` on floats, a read may miss a NaN that the whole merge would catch.** A NaN bound panics wherever `prepare` would for such a key, and a read checks the entries that it passes as a merge does, so a panic may come after some pieces. But a NaN in the last part of a key or a bound, as in (sensor, NaN), may go unseen by a read that takes only some of the keys that it ties with. Such a key also ties with any bound for its sensor, and can mislead the search, so the read may get too many or too few of that sensor's entries. Give NaN a place in the order, as above.
+- **With a plain `<` on floats, a NaN that its own list doesn't give away can still mislead a read.** That's a NaN in the last part of a key, as in (sensor, NaN), whose list has no two different times for that sensor, or has a NaN first and between every two that differ. It ties with any bound for its sensor, so a read may get too many or too few of that sensor's entries, without a word. The list `(0,0) (1,1) (1,NaN) (1,1) (1,NaN)`, read up to `(1,9)`, gives only its first two. Give NaN a place in the order, as above.
+- A read checks the entries that it passes as a merge does, so a panic may come after some pieces. If it takes only some of a sensor's entries, it may miss a NaN that the whole merge would catch by the other lists. A NaN bound panics wherever `prepare` would for such a key in a list of its own, but one such as (sensor, NaN) may go unseen too.
 
 ## Leaving expired entries out of a read
 Each of the three reads takes a last, optional argument, `is_expired`, and passes over the entries that it's true of. So the same prepared lists serve as the clock moves. The whole merges take no such test.
@@ -166,6 +167,7 @@ A proof is checked for particular items and functions, so each heading below say
 - The cost of each merge: its comparisons, on five shapes of input, and all its work on 20,000 lists.
 - That the failure which reaches the caller is `add`'s own, and that every list is checked before `add` is first called.
 - That a NaN in a key's last part is caught, if the keys that it ties with aren't all equal.
+- That `prepare` panics wherever a merge of one of the lists would, and what that costs.
 - That whatever the comparison, a result from `keep_all` has no item before the previous one, and `keep_newest` only loses an entry to a newer one that ties with it.
 - The cost of a read: its comparisons on 500 lists of 10,000 and in pieces of one, all its work on 20,000 lists, even with failing requests, and that preparing copies no item.
 - That an expiry test adds no comparison to starting a read, and that passing an expired entry costs no more than passing another.

@@ -3,7 +3,7 @@
 part proofs/input
 
 import ./source { Source, are_sorted, have_equal_keys, is_in, is_in_order, is_older, item_at }
-import ./ties { report }
+import ./ties { has_false_tie, report }
 
 // The item at this position comes before the previous one in its list. Both numbers count from 0.
 pub data Unsorted { list: Size, position: Size }
@@ -34,7 +34,16 @@ pub fn check_sorted<T>(lists: [List<T>], before: fn(T, T) -> Bool) -> ignorable 
   check_comparable(lists, before)
 }
 
-// Makes the same checks on a key that isn't in the lists. `pair` is what `check_sorted` returned.
+// Panics if a merge of any one of these sorted lists would. A read searches each list by itself,
+// and doesn't pass every item, so a NaN could mislead it and never be seen.
+pub fn check_each_alone<T>(lists: [List<T>], before: fn(T, T) -> Bool) {
+  for list, items in lists {
+    _ = check_comparable(lists[list..=list], before)
+    if has_false_tie(items, before) { report(:no_place) }
+  }
+}
+
+// Makes `check_sorted`'s checks on a key that isn't in the lists. `pair` is what that returned.
 pub fn check_key<T>(key: T, lists: [List<T>], pair: OrderedPair?, before: fn(T, T) -> Bool) {
   check_strict(key, before)
   if pair is some((low, high)) {

@@ -1,6 +1,6 @@
 // Finds where a range of keys starts and ends in lists that have been checked.
 
-import ./input { OrderedPair, Unsorted, check_key, check_sorted, is_pair_for }
+import ./input { OrderedPair, Unsorted, check_each_alone, check_key, check_sorted, is_pair_for }
 import ./source { Source, are_sorted, can_merge, is_in, is_in_order, is_valid_order }
 import ./ties { bridges, report }
 
@@ -21,6 +21,7 @@ pub spec fn Checked.is_ready(self) -> Bool {
 
 pub fn Checked.new(lists: [List<T>], take before: fn(T, T) -> Bool) -> Checked<T> fails Unsorted {
   pair = check_sorted(lists, before)
+  check_each_alone(lists, before)
   Checked { lists, before, pair }
 }
 

@@ -18,7 +18,8 @@ pub type Bound<T> = range.Bound<T>
 // Lists that are ready for any number of reads. It borrows them, so they can't change meanwhile.
 pub type Prepared<T> { checked: Checked<T> }
 
-// Makes the checks that a merge makes before its first item, and copies no item.
+// Makes the checks that a merge makes before its first item, and then panics if a merge of any one
+// list alone would. It copies no item.
 //
 // The comparison is kept for the reads, so it has to be a named function and not a closure.
 pub fn prepare<T>(lists: [List<T>], take before: fn(T, T) -> Bool) -> Prepared<T> fails Unsorted {

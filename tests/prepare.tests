@@ -28,6 +28,13 @@ test "a NaN that the comparison gives a place is prepared, and a read loses noth
   expect reading.next(9).map(each => each.item) == with_times([1.0, 2.0])
 }
 
+test "README.md's limit: a NaN that its own list doesn't give away can still mislead a read" {
+  lists: List<List<Sample>> = [with_times([1.0, nan, 1.0, nan])]
+  prepared = prepare(lists, by_sensor_and_time)
+  var reading = prepared.keep_all(:open, :excluded(sample(1, 9.0)))
+  expect reading.next(9).map(each => each.item) == with_times([1.0])
+}
+
 // Drops the items that come before the previous one, and those that come before themselves.
 fn in_order<T: Copy>(items: [T], before: fn(T, T) -> Bool) -> List<T> {
   var kept = List<T>()

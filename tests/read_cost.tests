@@ -183,6 +183,16 @@ test "preparing copies no item" {
   expect sim.bytes_allocated(() => _ = prepare(lists, less)) == 0
 }
 
+test "preparing takes a few comparisons for each entry, however many of them tie" {
+  (keys, most) = each((1000, 5), (10, 9), (1, 12))
+  lists = List.filled(each(1, 50), List.filled_by(1000, position => position * keys / 1000))
+  expect sim.bytes_allocated(() => _ = prepare(lists, less)) == 0
+  made = sim.bytes_allocated(() => _ = prepare(lists, allocating_less))
+    / sim.bytes_allocated(() => _ = allocating_less(1, 2))
+
+  expect lists.size * 1000 < made <= lists.size * 1000 * most
+}
+
 fn by_rank(a: Text, b: Text, ranks: Map<Text, Int>) -> Bool { ranks[a] < ranks[b] }
 
 test "a read doesn't copy the arguments that are stored with the comparison" {

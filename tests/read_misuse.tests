@@ -82,7 +82,7 @@ fn has_no_time(entry: Sample) -> Bool { entry.time.is_nan() }
 
 test "a NaN is caught even if its entry has expired" {
   merge = each(Merge.all)
-  lists: List<List<Sample>> = [[sample(0, 0.0), sample(1, 1.0), sample(1, nan), sample(1, 2.0)]]
+  lists: List<List<Sample>> = [[sample(0, 0.0), sample(1, 1.0), sample(1, 2.0)], [sample(1, nan)]]
   expect panic_of(() => _ = prepare(lists, by_sensor_and_time)) is none
   expect panic_of(() => read_out(merge, lists, by_sensor_and_time, is_expired: has_no_time))
     == no_order
