@@ -190,6 +190,7 @@ pub fn CombineRead.next<T: Copy, E>(
     every each in result { is_result(each.item, each.sources, was.cursor, add) }
   }
 
+  _ = never_unsorted<E>
   checked = @cursor.checked
   var items = List<T>()
   while items.size < count {

@@ -9,6 +9,7 @@ pub module
 
 part reads, proofs/reads
 
+import ./blame { never_unsorted }
 import ./bracket { Bracket, peek_is_first }
 import ./cursor { Cursor }
 import ./input { check_sorted, is_first_fault, shows_no_misuse }
@@ -162,6 +163,7 @@ pub fn combine<T: Copy, E>(
     every each in result { is_fold(each.item, each.sources, lists, add) }
   }
 
+  _ = never_unsorted<E>
   check_sorted(lists, before)
   var bracket = Bracket.new(lists, before), merged = List<Combined<T>>()
   while bracket.pop(before) is some(first) {
