@@ -1,5 +1,8 @@
 # Notes
 
+## Open questions about the spec
+- **May a program whose combining function makes a merge have to call another name?** Here it calls `combine_merging` or `next_merging`, and with `combine` or `next` it gets a build error that says so. Stet can't give a call a failure only when the function that's passed has one. So to report the inner merge under the old names, every `next` would gain a failure, and every `combine` a failure or a field of `Unsorted`. Programs that make no such merge would then have to change, which the ticket forbids.
+
 ## Rules that must always hold
 Where rules 1, 3 to 6 and 9 speak of order or of equal keys, those are whatever the comparison says. That it's a consistent order is the caller's duty, as for any sort, and there's no key function. Rule 8 is for a NaN, with which `<` isn't one. A read with an expiry test leaves out what rule 13 says, and rules 1, 5 and 9 hold of the rest.
 
@@ -17,6 +20,7 @@ Where rules 1, 3 to 6 and 9 speak of order or of equal keys, those are whatever 
 12. My program can prove that the three whole merges don't panic.
 13. No entry that my read's test takes for expired reaches me, alone, in a total or among its sources, and my combining function never sees one. A key whose entries have all expired gives no result. I get the same results however I cut the read into pieces.
 14. Replacing some of my files by their merge never changes the keys and values that I read later when the newest wins, at any time, if that merge takes neighbors in age, keeps the markers and has no expiry test.
+15. I'm only told that one of my lists is unsorted if it is.
 
 ## Other rules
 - Lists and positions count from 0, and a read's positions count from the start of the whole list, expired entries included.
@@ -33,7 +37,7 @@ Where rules 1, 3 to 6 and 9 speak of order or of equal keys, those are whatever 
 - A key or a bound that's found to tie with two keys that differ, as a NaN does, panics. If a list is also unsorted, that's reported instead. If all other keys are equal, a NaN passes for that key, and a NaN marker hides it.
 - A bound is checked when its read starts, even if the range is empty. A NaN there panics wherever preparing would have panicked for such a key in a list of its own.
 - Every list is checked for order before the caller's combining function is first called. A panic for the comparison may come after some calls.
-- The combining function's failure is passed on as it is, even an `Unsorted` from a merge of its own.
+- The combining function's failure is passed on as it is, unless it's an `Unsorted`. That becomes an `UnsortedInAdd` with the same list and position, which is passed on as it is through any further merges.
 - A read's combining function is given with each request. If it changes between pieces, each key is still built by just one.
 - A read only calls the combining function for the keys of the piece that's asked for. After a failure, the next request calls it again for the keys that weren't handed out.
 - A combining function that changes its item's key is the caller's bug, and panics, since the result could be out of order. A key that became NaN is only caught if a neighboring result then ties with it.

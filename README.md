@@ -31,7 +31,8 @@ That prints `b is from list 1, position 1`. demo/main.stet shows all three merge
 - **If a float key may be NaN,** give it a place in the order, as `a < b or (b.is_nan() and not a.is_nan())` does. That goes for a float in a tuple too. With a plain `<`, a NaN ties with every number, and the merge panics if it can see that. It can't always: if the keys that it ties with are all equal, it passes for one of them.
 - A later list is newer, and so is a later position in one list. Lists and positions count from 0.
 - If a list isn't sorted, the call fails with `Unsorted { list, position }`, for the first such list and its first item that comes before the previous one.
-- If `add` fails, `combine` fails with the same failure. So if `add` makes a merge of its own, catch its `Unsorted` there and fail with another type, or it will seem to be about the outer lists.
+- If `add` fails, `combine` fails with the same failure.
+- **If `add` makes a merge of its own,** call `combine_merging` with the same arguments. An `Unsorted` from `add` then becomes `UnsortedInAdd { list, position }`, which says "a merge in the combining function found its list 1 out of order at position 2". Its other failures are passed on as they are. `combine` doesn't build with an `add` that can fail with `Unsorted`, so that failure is always about the lists that you passed. A generic function of yours that passes such an `add` on has to give it the type `fn(edit T, T) fails Unsorted | E`.
 - If the items borrow, as a `Str` does, `add` can't store a borrow from `next` in the total. Give such a field a type that owns its value.
 - The lists are only read, and the result holds copies of their items.
 
@@ -82,7 +83,7 @@ fn print_pages(lists: [List<Row>], first_key: Str) {
 | Start a read with | Ask for a piece with |
 |-|-|
 | `prepared.keep_all(start, end)` | `next(count)` |
-| `prepared.combine(start, end)` | `next(count, add)` |
+| `prepared.combine(start, end)` | `next(count, add)`, or `next_merging(count, add)` if `add` makes a merge |
 | `prepared.keep_newest(start, end, is_deletion)` | `next(count)` |
 
 - However a read is cut into pieces, together they're the whole merge's results for the keys in its range, unless it leaves out expired entries, as below. Positions count from the start of the whole list.
@@ -166,6 +167,7 @@ A proof is checked for particular items and functions, so each heading below say
 - That a read's pieces add up to the whole merge's results if the keys are text or fall. Nothing is proved of reads with float keys.
 - The cost of each merge: its comparisons, on five shapes of input, and all its work on 20,000 lists.
 - That the failure which reaches the caller is `add`'s own, and that every list is checked before `add` is first called.
+- That `combine_merging` and `next_merging` give what `combine` and `next` would, with the inner list and position if `add`'s merge fails, and that those two don't build with an `add` that can fail with `Unsorted`.
 - That a NaN in a key's last part is caught, if the keys that it ties with aren't all equal.
 - That `prepare` panics wherever a merge of one of the lists would, and what that costs.
 - That whatever the comparison, a result from `keep_all` has no item before the previous one, and `keep_newest` only loses an entry to a newer one that ties with it.

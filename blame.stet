@@ -1,12 +1,29 @@
 // Keeps an `Unsorted` from the combining function from passing for one about the caller's lists.
 //
-// Generic code can't look at a failure that it passes on. It can only take an `Unsorted` out by
-// naming it, and then every call can fail with what takes its place, even if `add` never fails. So
-// `combine` and `next` pass on all that they get, and don't build with an `add` that could give
-// one.
+// Generic code can't look at a failure that it passes on. It can only catch an `Unsorted` by naming
+// it, and then every call can fail with what takes its place, even if `add` never fails. So only
+// `combine_merging` and `next_merging` do that, and `combine` and `next` refuse such an `add`.
 
 import type_parts { Refused }
 import ./input { Unsorted }
+
+// What an `Unsorted` from the combining function becomes. The list and the position are those of
+// that function's own merge.
+pub data UnsortedInAdd { list: Size, position: Size }
+
+UnsortedInAdd is Shown {
+  fn text(self) -> Text {
+    "a merge in the combining function found its list {@list} out of order at position {@position}"
+  }
+}
+
+pub fn call_merging<T, E>(
+  add: fn(edit T, T) fails Unsorted | UnsortedInAdd | E,
+  edit total: T,
+  next: T,
+) fails UnsortedInAdd | E {
+  add(edit total, next) catch Unsorted { list, position } { fail UnsortedInAdd { list, position } }
+}
 
 // Naming this stops the build if `Unsorted` is among the failures E.
 pub const never_unsorted<E>: Bool = check_failures<Failures<E>>()
@@ -14,7 +31,8 @@ pub const never_unsorted<E>: Bool = check_failures<Failures<E>>()
 fn check_failures<F: Named>() -> Bool fails Refused {
   if names_in(F.full_name).has(names_in(name_of<Failures<Unsorted>>())[0]) {
     fail Refused {
-      message: "This combining function can fail with `Unsorted`, which would blame the wrong list.",
+      message: "This combining function can fail with `Unsorted`, which would blame the wrong list. "
+        + "Call `combine_merging` in place of `combine`, or `next_merging` in place of `next`.",
     }
   }
 

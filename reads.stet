@@ -166,6 +166,7 @@ pub fn Prepared.combine(
 // this request, and the read stays where it was.
 //
 // `add` is given each time because a function that's kept can't fail with its caller's own type.
+// If it can fail with `Unsorted`, this doesn't build, and `next_merging` is the one to call.
 pub fn CombineRead.next<T: Copy, E>(
   edit self,
   count: Int,
@@ -217,6 +218,18 @@ pub fn CombineRead.next<T: Copy, E>(
 
   // Nothing can fail now, so the read moves on.
   @hand_out(items)
+}
+
+// The same as `next`, for an `add` that makes a merge of its own. If that fails with `Unsorted`,
+// this fails with `UnsortedInAdd`. Any other failure of `add` is passed on as it is.
+pub fn CombineRead.next_merging<T: Copy, E>(
+  edit self,
+  count: Int,
+  add: fn(edit T, T) fails Unsorted | UnsortedInAdd | E,
+) -> List<Combined<T>> fails UnsortedInAdd | E {
+  require count >= 0
+
+  @next(count, (edit total, next) => call_merging(add, edit total, next))
 }
 
 // Moves the cursor's next key to the end of those that are waiting. Returns false if there's none.

@@ -9,7 +9,7 @@ pub module
 
 part reads, proofs/reads
 
-import ./blame { never_unsorted }
+import ./blame { call_merging, never_unsorted }
 import ./bracket { Bracket, peek_is_first }
 import ./cursor { Cursor }
 import ./input { check_sorted, is_first_fault, shows_no_misuse }
@@ -25,6 +25,9 @@ pub type Source = origin.Source
 // Every merge fails with this if a list isn't sorted. It names the first such list, and the first
 // position in it whose item comes before the previous one.
 pub type Unsorted = input.Unsorted
+
+// A merge in the combining function found one of its own lists unsorted. See `combine_merging`.
+pub type UnsortedInAdd = blame.UnsortedInAdd
 
 // An item of the merged list, and where it came from.
 pub data Merged<T> { item: T, source: Source }
@@ -134,6 +137,7 @@ pub fn keep_newest<T: Copy>(
 // `add` is called with it and each later entry in turn. If `add` fails, so does the merge.
 //
 // `add` mustn't change the key, since the result could then be out of order. That's a panic.
+// If it can fail with `Unsorted`, this doesn't build, and `combine_merging` is the one to call.
 pub fn combine<T: Copy, E>(
   lists: [List<T>],
   before: fn(T, T) -> Bool,
@@ -211,6 +215,20 @@ pub fn combine<T: Copy, E>(
   }
 
   merged
+}
+
+// The same as `combine`, for an `add` that makes a merge of its own. If that fails with `Unsorted`,
+// this fails with `UnsortedInAdd`. Any other failure of `add` is passed on as it is.
+pub fn combine_merging<T: Copy, E>(
+  lists: [List<T>],
+  before: fn(T, T) -> Bool,
+  add: fn(edit T, T) fails Unsorted | UnsortedInAdd | E,
+) -> List<Combined<T>> fails Unsorted | UnsortedInAdd | E {
+  // Whatever `add` fails with, exactly the unsorted inputs are blamed, each with its first fault.
+  claim (fails Unsorted) == not are_sorted(lists, before)
+  claim if fails Unsorted(fault) { is_first_fault(lists, fault, before) }
+
+  combine(lists, before, (edit total, next) => call_merging(add, edit total, next))
 }
 
 fn key_was_changed() -> never {
