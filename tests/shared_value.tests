@@ -1,7 +1,7 @@
 // A large value that a read's tests go by is never copied, if it's passed as README.md shows.
 import sim
 import tournament { Merged, prepare }
-import ./model { at }
+import ./model { Merge, at }
 
 fn less(a: Int, b: Int) -> Bool { a < b }
 fn nothing_is_a_marker(_id: Int) -> Bool { false }
@@ -35,4 +35,37 @@ test "a thousand reads share a set of a million, whichever test asks it" {
     // The ids alone take 8 MB.
     expect bytes < 100 * lists.size
   }
+}
+
+// What it takes to prepare, and to make a read in which every function that's kept has the set.
+fn bytes_for_a_read(merge: Merge, set_size: Size) -> Int {
+  lists: List<List<Int>> = [[1, 2, 3], [2, 4]]
+  withdrawn = negative_ids(set_size)
+  sim.bytes_allocated(() => {
+    prepared = prepare(lists, is_lower(_, _, withdrawn))
+    match merge {
+      :keep_all => {
+        var reading = prepared.keep_all(:open, :open, is_withdrawn(_, withdrawn))
+        while reading.next(1).size == 1 {}
+      }
+      :keep_newest => {
+        var reading =
+          prepared.keep_newest(:open, :open, is_withdrawn(_, withdrawn), is_withdrawn(_, withdrawn))
+        while reading.next(1).size == 1 {}
+      }
+      :combine => {
+        var reading = prepared.combine(:open, :open, is_withdrawn(_, withdrawn))
+        while reading.next(1, (edit _, _) => {}).size == 1 {}
+      }
+    }
+  })
+}
+
+fn is_lower(a: Int, b: Int, withdrawn: Set<Int>) -> Bool {
+  (withdrawn.has(a), a) < (withdrawn.has(b), b)
+}
+
+test "no kind of read takes more memory for a larger value, whichever function has it" {
+  merge = each(Merge.all)
+  expect bytes_for_a_read(merge, each(100, 10_000)) == bytes_for_a_read(merge, 1)
 }
