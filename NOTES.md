@@ -12,7 +12,7 @@ Where rules 1, 3 to 6 and 9 speak of order or of equal keys, those are whatever 
 4. When the newest wins, I get each key's newest entry and no other, and a deleted key never comes back.
 5. When equal keys are combined, each key comes out once, and every entry is counted once, oldest first.
 6. An unsorted input is never merged or prepared. I'm told its list and first offending position, and sorted inputs are never refused.
-7. Each entry that's passed, expired or not, costs one replay of the winner's path, and not a look at every list, even in pieces of one. Starting a read costs a search in each list, and no walk, even over expired entries.
+7. Each entry that's passed, expired or not, costs one replay of the winner's path, and not a look at every list, even in pieces of one. Starting a read costs a search in each list and a copy of its tests' arguments, and no walk, even over expired entries. A value that I share in a `Frozen` is never copied.
 8. A NaN is never merged if the other keys that it ties with aren't all equal, whether the float is my whole key or its last part. One exception takes several NaNs: the first of those entries to come out is a NaN, and NaNs also separate every two that differ. The other is a read: a NaN in the last part of a bound, or of a key whose list would be merged alone without a panic, may go unseen if the read takes only some of the keys that it ties with.
 9. However I cut a read into pieces, together they're exactly the whole merge's results for the keys in my range, in the same order and with the same sources.
 10. A piece has exactly as many results as I asked for, unless the range runs out. A request that fails leaves the read where it was.

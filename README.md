@@ -59,7 +59,7 @@ fn merge_files(edit files: List<List<Row>>, first: Size, end: Size) {
 When the newest wins, a read then gives the same keys and values as before, at any time. Only their sources change.
 
 ## Reading a range, a piece at a time
-To get one key, or the next hundred from some key on, check the lists once with `prepare`. Then each read costs a search in each list, and one replay for each entry that it passes.
+To get one key, or the next hundred from some key on, check the lists once with `prepare`. Then each read costs a search in each list, [a copy of its tests' arguments](#sharing-a-large-value-among-reads), and one replay for each entry that it passes.
 
 ```stet
 import local/tournament
@@ -119,7 +119,32 @@ fn print_first_offers(lists: [List<Offer>]) {
 - An expired entry doesn't come out or count toward a piece's size, so a short piece still means the end. It does count toward positions.
 - With `combine`, it's no part of a total or of its sources, and `add` never sees it. A key whose entries have all expired gives no result.
 - **With `keep_newest`, a key whose newest entry has expired gives no result,** even if an older entry hasn't expired. That differs from stripping the lists first, which would bring back a value that was replaced, or a key whose marker has expired.
-- Starting the read costs no more, and each expired entry that's passed costs one replay. So one small piece can take long if many lie ahead of it.
+- The test adds no comparison to starting the read, but [that copy can be slow](#sharing-a-large-value-among-reads). Each expired entry that's passed costs one replay, so one small piece can take long if many lie ahead of it.
+
+## Sharing a large value among reads
+Starting a read costs a search in each list, **and a copy of the arguments that you store with `is_expired` and with `is_deletion`.** For a time that's next to nothing, but a set of a million ids takes milliseconds to copy, for every read. The comparison's arguments are only copied once, by `prepare`.
+
+Put a large value in a `Frozen`, once, and have the test take the `Frozen`. Every read then shares the value, and it's never copied.
+
+```stet
+import local/tournament
+
+data Row { id: Int, is_marker: Bool }
+
+fn by_id(a: Row, b: Row) -> Bool { a.id < b.id }
+fn is_marker(row: Row) -> Bool { row.is_marker }
+fn is_withdrawn(row: Row, withdrawn: Frozen<Set<Int>>) -> Bool { withdrawn.has(row.id) }
+
+fn print_next_ids(lists: [List<Row>], starts: [Row], take ids: Set<Int>) {
+  withdrawn = Frozen.of(ids)  // This moves the set, so keep `withdrawn` in its place.
+  prepared = tournament.prepare(lists, by_id)
+  for start in starts {
+    var rows = prepared.keep_newest(:included(start), :open, is_marker, is_withdrawn(_, withdrawn))
+    for row in rows.next(1) { Console.print("{row.item.id}") }
+  }
+}
+```
+The same goes for `is_deletion`. If the test's parameter is a plain `Set<Int>`, each read copies the set again, even out of a `Frozen`.
 
 ## Speed
 bench/main.stet merges 500 lists of 10,000 items. On one machine, each merge took about 0.5 s with numbers as keys, and 1.3 s with text. Joining the lists and sorting them took 0.27 s and 1.8 s, so for plain numbers a sort is quicker. Besides the result, a merge keeps three numbers for each list, and one for each entry that has the current key.
@@ -173,6 +198,7 @@ A proof is checked for particular items and functions, so each heading below say
 - That whatever the comparison, a result from `keep_all` has no item before the previous one, and `keep_newest` only loses an entry to a newer one that ties with it.
 - The cost of a read: its comparisons on 500 lists of 10,000 and in pieces of one, all its work on 20,000 lists, even with failing requests, and that preparing copies no item.
 - That an expiry test adds no comparison to starting a read, and that passing an expired entry costs no more than passing another.
+- That no read copies a value that its functions share in a `Frozen`.
 - That a read calls `add` only for the piece that's asked for and never with an expired entry, and that a combining read doesn't panic without cause.
 - That a read catches a NaN bound or an expired NaN, and that it catches a bad comparison or a changed key wherever its pieces are cut.
 - That replacing some files by their merge, as shown above, changes no key or value that's read when the newest wins.

@@ -86,7 +86,7 @@ test "so do 100 pieces of one, if every other entry has expired" {
 
 fn must_not_be_asked(_key: Int) -> Bool { panic("the expiry test was called") }
 
-test "an expiry test adds nothing to the cost of starting a read" {
+test "an expiry test adds no comparison to starting a read" {
   merge = each(Merge.all)
   lists = interleaved(20, 100)
   with_test = comparisons_in(lists, prepared => {

@@ -6,7 +6,7 @@ import ./model { Merge, at }
 fn less(a: Int, b: Int) -> Bool { a < b }
 fn nothing_is_a_marker(_id: Int) -> Bool { false }
 
-fn is_withdrawn(id: Int, withdrawn: Set<Int>) -> Bool { withdrawn.has(id) }
+fn is_withdrawn(id: Int, withdrawn: Frozen<Set<Int>>) -> Bool { withdrawn.has(id) }
 
 fn negative_ids(count: Size) -> Set<Int> { Set.of(List.filled_by(count, n => -1 - n)) }
 
@@ -14,7 +14,7 @@ test "a thousand reads share a set of a million, whichever test asks it" {
   set_time_limit(120s)
   is_for_markers = each(false, true)
   lists = List.filled_by(500, list => List.filled_by(10_000, position => 500 * position + list))
-  withdrawn = negative_ids(1_000_000)
+  withdrawn = Frozen.of(negative_ids(1_000_000))
   prepared = prepare(lists, less)
   for start in 0..4_000_000 by 4000 {
     bytes = sim.bytes_allocated(() => {
@@ -40,7 +40,7 @@ test "a thousand reads share a set of a million, whichever test asks it" {
 // What it takes to prepare, and to make a read in which every function that's kept has the set.
 fn bytes_for_a_read(merge: Merge, set_size: Size) -> Int {
   lists: List<List<Int>> = [[1, 2, 3], [2, 4]]
-  withdrawn = negative_ids(set_size)
+  withdrawn = Frozen.of(negative_ids(set_size))
   sim.bytes_allocated(() => {
     prepared = prepare(lists, is_lower(_, _, withdrawn))
     match merge {
@@ -61,7 +61,7 @@ fn bytes_for_a_read(merge: Merge, set_size: Size) -> Int {
   })
 }
 
-fn is_lower(a: Int, b: Int, withdrawn: Set<Int>) -> Bool {
+fn is_lower(a: Int, b: Int, withdrawn: Frozen<Set<Int>>) -> Bool {
   (withdrawn.has(a), a) < (withdrawn.has(b), b)
 }
 
