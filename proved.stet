@@ -9,8 +9,9 @@ import ./cursor { Cursor }
 import ./input { shows_a_difference }
 import ./source { Source, have_equal_keys, is_in, is_newest, is_older, is_valid_order }
 import ./tournament {
-  Bound, Combined, CombineRead, KeepAllRead, KeepNewestRead, Merged, folded, has_true_sources,
-  is_fold, is_full, is_grouped_by_key, is_piece, is_stably_sorted, times_listed, times_in,
+  Bound, Combined, CombineRead, KeepAllRead, KeepNewestRead, Merged, Unsorted, folded,
+  has_true_sources, is_fold, is_full, is_grouped_by_key, is_piece, is_stably_sorted, times_listed,
+  times_in,
 }
 
 pub data Entry { key: Int, value: Int, is_deletion: Bool }
@@ -155,6 +156,25 @@ pub fn combine_keeping_keys(
     sum = sums.get((total, next)) else fail Overflow {}
     total = Entry { ..sum, key: total.key }
   })
+}
+
+// Whatever lists `add` merges, the caller is only told that their own are unsorted if they are.
+pub fn combine_merging(lists: [List<Entry>], inner: [List<Entry>]) -> List<Combined<Entry>> {
+  claim (fails Unsorted) == not is_sorted_by_key(lists)
+
+  tournament.combine_merging(lists, by_key, (edit _, _) => _ = tournament.keep_all(inner, by_key))
+}
+
+pub fn read_merging(
+  lists: [List<Entry>],
+  inner: [List<Entry>],
+  size: Size,
+) -> List<Combined<Entry>> {
+  claim (fails Unsorted) == not is_sorted_by_key(lists)
+
+  prepared = tournament.prepare(lists, by_key)
+  var reading = prepared.combine(:open, :open)
+  reading.next_merging(size, (edit _, _) => _ = tournament.keep_all(inner, by_key))
 }
 
 fn add_value(edit total: Entry, next: Entry) fails Overflow {

@@ -1,5 +1,6 @@
 // Merges three days of a warehouse's stock records, each sorted by part, in each of the three ways.
 // Then reads some of them a page at a time, and leaves out those that have expired.
+// Last, it merges two indexes, with a combining function that makes a merge of its own.
 import tournament { Source }
 
 // A record with no count says that the part is no longer stocked. Some are only good until a day.
@@ -53,6 +54,7 @@ fn main() {
   }
 
   show_reads(lists)
+  show_inner_merge()
 }
 
 fn show_reads(lists: [List<Record>]) {
@@ -80,5 +82,34 @@ fn show_reads(lists: [List<Record>]) {
     Console.print("In stock on day {today}, by the records that are still good:")
     var good = prepared.keep_newest(:open, :open, is_deleted, has_expired(_, today))
     for merged in good.next(page_size) { Console.print(describe(merged.item, [merged.source])) }
+  }
+}
+
+// A line of a catalog's index.
+data Term { part: Text, pages: List<Int> }
+
+fn by_term(a: Term, b: Term) -> Bool { a.part < b.part }
+
+fn merge_pages(edit total: Term, next: Term) {
+  merged = tournament.keep_all([copy total.pages, next.pages], (a, b) => a < b)
+  total.pages = merged.map(page => page.item)
+}
+
+fn show_inner_merge() {
+  indexes: List<List<Term>> = [
+    [Term { part: "bolt", pages: [1, 7] }, Term { part: "nut", pages: [1, 2] }],
+    [Term { part: "bolt", pages: [4] }, Term { part: "nut", pages: [3, 4, 0] }],
+  ]
+
+  Console.print("The first line of two indexes:")
+  prepared = tournament.prepare(indexes, by_term)
+  var terms = prepared.combine(:open, :open)
+  for term in terms.next_merging(1, merge_pages) {
+    Console.print("  {term.item.part} {term.item.pages}")
+  }
+
+  Console.print("All of them, though one line's pages aren't sorted:")
+  _ = tournament.combine_merging(indexes, by_term, merge_pages) catch problem {
+    Console.print("  {problem}")
   }
 }

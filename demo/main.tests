@@ -36,6 +36,10 @@ test "the demo shows each way to merge and to read" {
       washer 70, from wednesday[1]
     In stock on day 5, by the records that are still good:
       washer 70, from wednesday[1]
+    The first line of two indexes:
+      bolt [1, 4, 7]
+    All of them, though one line's pages aren't sorted:
+      a merge in the combining function found its list 1 out of order at position 2
 
     """
 }

@@ -54,6 +54,24 @@ fn check_reads(
   }
 }
 
+// Adds the counts by way of a merge.
+fn merge_counts(edit total: Entry, next: Entry) {
+  pair: List<List<Entry>> = [[total], [next]]
+  total = tournament.combine(pair, by_key, add_count)[0].item
+}
+
+fn check_inner_merges(lists: [List<Entry>], totals: [Combined<Entry>]) {
+  if tournament.combine_merging(lists, by_key, merge_counts) != totals {
+    fail Mismatch { merge: "combine_merging", list_count: lists.size }
+  }
+
+  prepared = tournament.prepare(lists, by_key)
+  var combining = prepared.combine(:open, :open)
+  if combining.next_merging(Int.max_value(), merge_counts) != totals {
+    fail Mismatch { merge: "next_merging", list_count: lists.size }
+  }
+}
+
 fn check(list_count: Size, list_size: Size) {
   var rng = random.new(1), lists = List<List<Entry>>(), expected = List<Merged<Entry>>()
   for list in 0..list_count {
@@ -85,6 +103,7 @@ fn check(list_count: Size, list_size: Size) {
     fail Mismatch { merge: "combine", list_count }
   }
 
+  check_inner_merges(lists, totals)
   check_reads(lists, expected, live, totals)
 
   now = 4
