@@ -6,10 +6,50 @@ package=$PWD
 work=$(mktemp -d)
 trap 'rm -rf "$work"' EXIT
 
-stet new "$work/app" tool empty
-cd "$work/app"
-stet add "$package" local/tournament
-cat > src/main.stet <<'END'
+# Proves the program that's on standard input, in a project of its own.
+prove() {
+  project=$(mktemp -d "$work/XXXXXX")/app
+  stet new "$project" tool empty > /dev/null
+  cat > "$project/src/main.stet"
+  if (cd "$project" && stet add "$package" local/tournament && stet prove --thorough) > "$work/log" 2>&1
+  then
+    echo "proved: $1"
+  else
+    echo "REFUSED: $1"
+    cat "$work/log"
+    touch "$work/refused"
+  fi
+}
+
+# Proves that one call of this merge doesn't panic, for records with this type of key.
+prove_merge() {
+  case $1 in
+    keep_all) more='' ;;
+    keep_newest) more=', row => row.count == 0' ;;
+    combine) more=', (edit sum, next) => sum.count +%= next.count' ;;
+  esac
+
+  prove "$1 with the key $2" <<END
+import local/tournament
+
+data Row { key: $2, count: Int }
+
+pub fn merged(lists: [List<Row>]) -> Int {
+  claim never panics
+
+  tournament.$1(lists, (a, b) => a.key < b.key$more).size
+}
+
+fn main() {}
+END
+}
+
+prove_merge combine '(Int, Int)'
+prove_merge combine '(Text, Int)'
+prove_merge keep_all '(Text, Int)'
+prove_merge keep_all Int
+
+prove 'three merges in one program' <<'END'
 import local/tournament { Combined, Merged }
 
 data Count { word: Text, times: Int }
@@ -35,4 +75,5 @@ pub fn cells(lists: [List<Cell>]) -> List<Merged<Cell>> {
 
 fn main() {}
 END
-stet prove --thorough
+
+[ ! -e "$work/refused" ]
