@@ -44,10 +44,10 @@ fn main() {}
 END
 }
 
-prove_merge combine '(Int, Int)'
-prove_merge combine '(Text, Int)'
-prove_merge keep_all '(Text, Int)'
-prove_merge keep_all Int
+# These are the keys that README.md and rule 12 of NOTES.md promise the proof for.
+for key in Int Text '(Int, Int)' '(Text, Int)'; do
+  for merge in keep_all keep_newest combine; do prove_merge $merge "$key"; done
+done
 
 prove 'three merges in one program' <<'END'
 import local/tournament { Combined, Merged }
