@@ -17,7 +17,7 @@ Where rules 1, 3 to 6 and 9 speak of order or of equal keys, those are whatever 
 9. However I cut a read into pieces, together they're exactly the whole merge's results for the keys in my range, in the same order and with the same sources.
 10. A piece has exactly as many results as I asked for, unless the range runs out. A request that fails leaves the read where it was.
 11. A read only goes by the lists and the comparison that were checked, and no read disturbs another.
-12. My program can prove that the three whole merges don't panic.
+12. My program can prove, with no exception listed, that `keep_all`, `keep_newest` and `combine` don't panic, if my key is a whole number, a text, or a pair of either and a whole number, compared by `<`. Other keys and comparisons aren't covered, and nor are reads.
 13. No entry that my read's test takes for expired reaches me, alone, in a total or among its sources, and my combining function never sees one. A key whose entries have all expired gives no result. I get the same results however I cut the read into pieces.
 14. Replacing some of my files by their merge never changes the keys and values that I read later when the newest wins, at any time, if that merge takes neighbors in age, keeps the markers and has no expiry test.
 15. I'm only told that one of my lists is unsorted if it is.

@@ -156,12 +156,13 @@ A proof is checked for particular items and functions, so each heading below say
 
 **For whole merges of records, compared by `<` on an Int key:**
 - Each merge refuses exactly the unsorted inputs, and names the first such list and its first offending position.
+- `combine_merging` fails with `Unsorted` exactly if one of your own lists is unsorted, whatever lists its `add` gives to `keep_all`.
 - `keep_all` gives the same result as a stable sort of the lists joined end to end, sources included.
 - `keep_newest` gives each key's newest entry unless that's a marker, in order and with its true source, and nothing else. So a marker never hides an entry from a newer list, and a deleted key never comes back.
 - `combine` lists every entry once among its results' sources, grouped by key, with the groups in order and each group oldest first.
 - Each item from `combine` is its key's oldest entry with every later one added, once each and in order, so there's no result if `add` fails. With an `add` that sums, each total is the exact sum of that key's entries.
 - Whatever `add` does to a key, the items that come back have their sources' keys and are in order. That's checked on every call, and a changed key panics.
-- Each merge ends, and doesn't panic if `add` keeps the key and your own functions don't panic. One step is left out: that `keep_all` can add up the lists' sizes without overflow.
+- Each merge ends, and doesn't panic if `add` keeps the key and your own functions don't panic.
 
 **For reads of such records,** with any bounds and any sizes of piece:
 - `prepare` refuses exactly the unsorted inputs, and names the same list and position as a merge.
@@ -169,6 +170,7 @@ A proof is checked for particular items and functions, so each heading below say
 - With no expiry test, the pieces together equal the whole merge's results for the keys in the range, in order and sources included. For `combine` that's with any `add`, if neither the read nor the whole merge fails or panics.
 - With any expiry test, `keep_all` and `keep_newest` give those same results, less the ones that have expired. So when the newest wins, expiry never brings back a replaced value or a deleted key.
 - With any expiry test, `combine` gives one result, in order, for each key in the range that has an unexpired entry. Its sources are exactly the key's unexpired entries, oldest first, and its item is what `add` builds from those.
+- `next_merging` never fails with an `Unsorted` from its `add`'s call of `keep_all`.
 - A request in which `add` fails uses nothing up: the same entries are still to come.
 - Preparing, starting a read and each request end, and don't panic unless your own functions do. For two kinds of request, not panicking is only tested: a combining read's, and one with a `count` above 2^56, such as `Int.max_value()`.
 
@@ -182,11 +184,11 @@ A proof is checked for particular items and functions, so each heading below say
 - With a plain `<`, lists that hold a NaN give no result if, joined end to end, they have two different numbers side by side, or start with a number and have a different one anywhere. That's checked on every call. Otherwise a NaN can get through and replace a number, as when the lists are `1.0` and `NaN` and the newest wins.
 - With a plain `<`, the keys from `combine` strictly rise even if `add` makes one NaN, because that's checked on every call.
 - With the comparison that sorts NaN last (near the top of this page), or with `<` and no NaN, `keep_newest` doesn't panic, and keeps exactly the newest entries that aren't markers.
-- With the comparison that sorts NaN last, `keep_all` gives the numbers in order and then the NaNs, and `combine` only combines entries with the same key. Neither panics, but that's proved only for an `add` that does nothing, and leaves out `keep_all`'s adding up of sizes.
+- With the comparison that sorts NaN last, `keep_all` gives the numbers in order and then the NaNs, and `combine` only combines entries with the same key. Neither panics, but that's proved only for an `add` that does nothing.
 
 **For whole merges of text,** as the demo and the benchmark call them: a merge that doesn't panic refuses exactly the unsorted inputs, and otherwise gives the right entries, in order and with true sources. The proof takes it as given that `<` on text is a consistent order.
 
-**To prove that a merge of your own items doesn't panic,** put `claim never panics` on the function that calls it, as slow/importer.sh does. For `keep_all`, write `never panics except [prelude.Slice.sum]`. With text keys, `never panics` for `combine` takes `stet prove --thorough`.
+**To prove that a merge of your own items doesn't panic,** put `claim never panics` on the function that calls it, and run `stet prove --thorough`. That's promised for `keep_all`, `keep_newest` and `combine`, on records whose key is an `Int`, a `Text`, an `(Int, Int)` or a `(Text, Int)`, compared by `<`. slow/importer.sh checks all twelve from an importing program, with an `add` that sums counts by `+%`. With another key, comparison or `add`, the proof may be refused even though nothing can panic. **Reads aren't covered,** and nor is `combine_merging`.
 
 **Only tested:**
 - That a read's pieces add up to the whole merge's results if the keys are text or fall. Nothing is proved of reads with float keys.

@@ -27,7 +27,7 @@ spec fn is_sorted_by_key(lists: [List<Entry>]) -> Bool {
 // When everything is kept, the result equals std's stable sort of the lists joined end to end.
 pub fn keep_all_is_a_stable_sort(lists: [List<Entry>]) -> Bool {
   claim terminates
-  claim never panics except [prelude.Slice.sum]  // The lists' sizes are added up.
+  claim never panics
   claim succeeds == is_sorted_by_key(lists)
   claim if succeeds { result }
 

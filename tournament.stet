@@ -56,7 +56,7 @@ pub fn keep_all<T: Copy>(lists: [List<T>], before: fn(T, T) -> Bool) -> List<Mer
 
   check_sorted(lists, before)
   var bracket = Bracket.new(lists, before), merged = List<Merged<T>>()
-  merged.reserve(lists.sum(list => list.size))
+  merged.reserve(room_for(lists))
   while bracket.pop(before) is some(source) {
     decreases bracket.left_count()
     invariant bracket.is_ready(before)
@@ -72,6 +72,14 @@ pub fn keep_all<T: Copy>(lists: [List<T>], before: fn(T, T) -> Bool) -> List<Mer
   }
 
   merged
+}
+
+// How many items the lists have. If an Int can't count them, there's no memory for the result
+// either, so asking for the largest Int ends just as asking for more would.
+fn room_for<T>(lists: [List<T>]) -> Int {
+  var total = 0
+  for items in lists { total = total.saturating_add(items.size) }
+  total
 }
 
 // Merges the lists and keeps only the newest entry for each key. A later list is newer, and so is
@@ -179,6 +187,13 @@ pub fn combine<T: Copy, E>(
 
     invariant if is_valid_order(before) {
       every each in merged { bracket.has_passed_key(each.item, before) }
+    }
+
+    // The one above says as much, but an importer can't prove that for a key of text and a number.
+    invariant if is_valid_order(before)
+        and merged.last() is some(previous)
+        and bracket.peek() is some(next) {
+      before(previous.item, item_at(lists, next))
     }
 
     oldest = item_at(lists, first)

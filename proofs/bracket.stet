@@ -174,6 +174,40 @@ pub proof fn peek_is_first<T>(bracket: Bracket<T>, before: fn(T, T) -> Bool) {
   } by {
     leaf = bracket.lists.size + other.list
     champion_is_unbeaten(bracket.lists, bracket.fronts, bracket.winners, leaf, before)
+
+    // The prover finds this by itself for an Int key, but not for an importer's key of two parts.
+    if bracket.peek() is some(next) and can_merge(bracket.lists, before) {
+      precedes_the_rest(
+        bracket.lists,
+        next,
+        other.list,
+        bracket.fronts[other.list],
+        other.position,
+        before,
+      )
+    }
+  }
+}
+
+// What's ahead of a list's front item is ahead of the rest of that list.
+proof fn precedes_the_rest<T>(
+  lists: [List<T>],
+  first: Source,
+  list: Size,
+  front: Size,
+  position: Size,
+  before: fn(T, T) -> Bool,
+) {
+  require can_merge(lists, before), list < lists.size, front <= position < lists[list].size
+  require first == Source { list, position: front }
+    or precedes(lists, first, Source { list, position: front }, before)
+  decreases position
+  claim first == Source { list, position }
+    or precedes(lists, first, Source { list, position }, before)
+
+  if position > front {
+    precedes_the_rest(lists, first, list, front, position - 1, before)
+    prove not before(lists[list][position], lists[list][position - 1])
   }
 }
 

@@ -74,7 +74,7 @@ pub fn keep_newest_with_nan_last(lists: [List<Reading>]) -> List<Merged<Reading>
 
 // The numbers come out in order, and then the NaNs.
 pub fn keep_all_with_nan_last(lists: [List<Reading>]) -> List<Merged<Reading>> {
-  claim never panics except [prelude.Slice.sum]  // The lists' sizes are added up.
+  claim never panics
   claim if succeeds {
     every at in 1..result.size {
       result[at].item.key.is_nan() or result[at - 1].item.key <= result[at].item.key
