@@ -149,7 +149,7 @@ The same goes for `is_deletion`. If the test's parameter is a plain `Set<Int>`, 
 ## Speed
 bench/main.stet merges 500 lists of 10,000 items. On one machine, each merge took about 0.5 s with numbers as keys, and 1.3 s with text. Joining the lists and sorting them took 0.27 s and 1.8 s, so for plain numbers a sort is quicker. Besides the result, a merge keeps three numbers for each list, and one for each entry that has the current key.
 
-On a slower machine, where a merge took 0.75 s and 2.3 s, preparing those lists took 0.02 s and 0.12 s. Starting a read and taking 100 results then took 0.13 ms and 0.5 ms, and reading everything in pieces of one took 0.9 s and 2.6 s. A read keeps one more number for each list. One that combines also keeps a copy of its last item, and after a failure, the sources of the keys that it hasn't handed out.
+On a slower machine, where a merge took 0.65 s and 1.8 s, preparing those lists took 0.02 s and 0.15 s. Starting a read and taking 100 results then took 0.12 ms and 0.3 ms, and reading everything in pieces of one took 0.7 s and 2 s. A read keeps one more number for each list. One that combines also keeps a copy of its last item, and after a failure, the sources of the keys that it hasn't handed out.
 
 ## What's proved
 A proof is checked for particular items and functions, so each heading below says which keys it covers, and whether it's about whole merges or reads. The proofs are in proved.stet and proofs/. What's said of `add` is for one that uses no port and edits only its total.

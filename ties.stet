@@ -35,16 +35,20 @@ pub fn Ties.admit(edit self, take item: read T, before: fn(T, T) -> Bool) -> Mis
   claim if is_valid_order(before) { result is none }
 
   if @run.last() is some(previous) {
+    first = @run[0]
     if before(previous, item) {
       if before(item, previous) { return :both_ways }
-      if @run[..@run.size - 1].any(tied => is_astride(tied, previous, item, before)) {
-        return :no_place
+      for tied in @run[..@run.size - 1] {
+        if not before(tied, item) and bridges(tied, previous, item, before) { return :no_place }
       }
 
       @lower = previous
       @run.clear()
-    } else if is_false_tie(item, @lower, @run[0], previous, @run.size, before) {
-      return :no_place
+    } else {
+      if @run.size > 1 and bridges(previous, first, item, before) { return :no_place }
+      if @lower is some(lower) and not before(lower, item) and bridges(item, lower, first, before) {
+        return :no_place
+      }
     }
   }
 
@@ -53,45 +57,31 @@ pub fn Ties.admit(edit self, take item: read T, before: fn(T, T) -> Bool) -> Mis
 }
 
 // Whether `admit` would refuse an item of this sorted list. Here each run is a part of the list, so
-// it takes no memory.
+// it takes no memory. Sharing the tests with `admit` slowed the merges, and tests/prepare.tests
+// checks that the two agree.
 pub fn has_false_tie<T>(items: [T], before: fn(T, T) -> Bool) -> Bool {
   claim if is_valid_order(before) { not result }
 
   var start = 0
   for position in 1..items.size {
-    item = items[position]
+    first = items[start]
     previous = items[position - 1]
+    item = items[position]
     if before(previous, item) {
-      if items[start..position - 1].any(tied => is_astride(tied, previous, item, before)) {
-        return true
+      for tied in items[start..position - 1] {
+        if not before(tied, item) and bridges(tied, previous, item, before) { return true }
       }
 
       start = position
     } else {
-      lower: read T? = items.get(start - 1)
-      if is_false_tie(item, lower, items[start], previous, position - start, before) { return true }
+      if position - start > 1 and bridges(previous, first, item, before) { return true }
+      if items.get(start - 1) is some(lower) and not before(lower, item) {
+        if bridges(item, lower, first, before) { return true }
+      }
     }
   }
 
   false
-}
-
-// Whether an item of a run ties with both the run's last, and the next item after the run.
-fn is_astride<T>(tied: T, last: T, next: T, before: fn(T, T) -> Bool) -> Bool {
-  not before(tied, next) and bridges(tied, last, next, before)
-}
-
-// Whether an item that ties with a run's last differs from its first, or ties with the item ahead.
-fn is_false_tie<T>(
-  item: T,
-  lower: read T?,
-  first: T,
-  last: T,
-  run_size: Int,
-  before: fn(T, T) -> Bool,
-) -> Bool {
-  (run_size > 1 and bridges(last, first, item, before))
-    or (lower is some(ahead) and not before(ahead, item) and bridges(item, ahead, first, before))
 }
 
 // Whether the item ties with two keys that differ.
