@@ -73,10 +73,19 @@ pub fn Bracket.starting_at(
   }
 
   var winners = List<Size>.filled(2 * lists.size, 0)
-  for list in 0..lists.size { winners[lists.size + list] = list }
+  for list in 0..lists.size {
+    // Without this, an importer's proof that `play`'s indexes are in range comes and goes.
+    invariant every winner in winners { winner < lists.size }
+
+    winners[lists.size + list] = list
+  }
+
   for node in reverse 1..lists.size {
     // The last matches are played first, so each one finds the two below it settled.
     invariant every done in node..lists.size { is_played(lists, fronts, winners, done, before) }
+
+    // As above.
+    invariant every winner in winners { winner < lists.size }
 
     winners[node] = play(lists, fronts, winners[2 * node], winners[2 * node + 1], before)
   }
