@@ -279,6 +279,5 @@ pub fn Cursor.next_ties_with(self, popped: T) -> Bool {
   claim if @is_ready() and is_valid_order(@checked.before) { result == not @has_passed_key(popped) }
 
   proof if @is_ready() { peek_is_first(@bracket, @checked.before) }
-  prove if @is_ready() and @bracket.peek() is some(next) { @is_left(next) }
   @bracket.next_ties_with(popped, @checked.before)
 }

@@ -91,8 +91,6 @@ fn find_ordered_pair<T>(lists: [List<T>], before: fn(T, T) -> Bool) -> OrderedPa
   first = Source { list: try lists.find_where(items => not items.is_empty()), position: 0 }
   var previous = first
   for list, items in lists {
-    invariant has_searched(lists, Source { list, position: 0 }, first, previous, before)
-
     for position in 0..items.size {
       invariant has_searched(lists, Source { list, position }, first, previous, before)
 

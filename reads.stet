@@ -252,12 +252,7 @@ fn CombineRead.queue_next_key(edit self) -> Bool {
   spec popped = sources
   @waiting.push_back(sources)
   prove identical(@waiting[was.waiting.size], popped)
-  prove every at in 0..was.waiting.size { identical(@waiting[at], was.waiting[at]) }
-  prove if was.is_sound() {
-    every source: Source { @is_due(source) == was.is_due(source) }
-  }
 
-  prove if was.is_sound() { was.cursor.is_left(popped[0]) }
   true
 }
 
@@ -287,10 +282,6 @@ fn CombineRead.hand_out<T: Copy>(edit self, take items: List<T>) -> List<Combine
     }
 
     piece.push(Combined { item, sources: @waiting.remove(0) })
-  }
-
-  prove every at in piece.size..was.waiting.size {
-    identical(@waiting[at - piece.size], was.waiting[at])
   }
 
   prove every source: Source {

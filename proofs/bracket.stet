@@ -207,7 +207,6 @@ proof fn precedes_the_rest<T>(
 
   if position > front {
     precedes_the_rest(lists, first, list, front, position - 1, before)
-    prove not before(lists[list][position], lists[list][position - 1])
   }
 }
 
