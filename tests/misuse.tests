@@ -61,7 +61,7 @@ test "a marker whose key is NaN is caught before it hides anything" {
   expect panic_of(() => _ = live_keys(lists, (a, b) => a < b)) == no_order
 }
 
-// `<` gives the same answers for 1 and NaN as for 1 and 1. See rule 8 in NOTES.md.
+// `<` gives the same answers for 1 and NaN as for 1 and 1. See rule 7 in NOTES.md.
 test "beside just one other key, a NaN passes for that key, unless the comparison gives it a place" {
   lists: List<List<Reading>> = [[Reading { key: 1.0 }], [nan_marker]]
   expect live_keys(lists, (a, b) => a < b).is_empty()
