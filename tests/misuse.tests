@@ -1,21 +1,8 @@
 // The caller's bugs that would spoil a result without a word, and so panic.
-import runtime
-import sim
-import tasks
 import tournament { Unsorted, combine, keep_all, keep_newest }
 import ./model { Merge }
-
-pub const not_strict = "the comparison puts an item before itself: use < or >, and not <= or >="
-pub const both_ways = "the comparison puts two keys each before the other"
-pub const no_order = "a key ties with two keys that differ, as a NaN does"
-pub const key_changed = "the function that combines equal keys changed the key"
-
-// The message that the work panics with, or none if it doesn't.
-pub fn panic_of<E: Copy>(work: concurrent fn() fails E) -> Text? {
-  sim.allow_panics(1)
-  tasks.isolated(work) catch tasks.StopReport(_) { return runtime.last_stop()?.message }
-  none
-}
+import ./panics { both_ways, key_changed, no_order, not_strict, panic_of }
+import ./samples { AroundNan, Sample, by_sensor_and_time, nan, sample, with_times }
 
 fn run<T: Copy>(merge: Merge, lists: [List<T>], before: fn(T, T) -> Bool) {
   match merge {
@@ -38,8 +25,6 @@ test "it's caught whichever list has the only items, and however many there are"
   lists = List.filled_by(count, list => if list == filled { copy items } else { List<Int>() })
   expect panic_of(() => run(merge, lists, (a, b) => a <= b)) == not_strict
 }
-
-pub const nan = F64.nan()
 
 test "a NaN can't make an unsorted list pass for sorted" {
   merge = each(Merge.all)
@@ -98,15 +83,6 @@ test "an unsorted list is reported, even if an earlier list has a NaN" {
   }
 }
 
-// A key in two parts. A NaN here only ties with the other keys of its own sensor.
-pub data Sample { sensor: Int, time: F64, is_deletion: Bool = false }
-
-pub fn sample(sensor: Int, time: F64) -> Sample { Sample { sensor, time } }
-
-pub fn by_sensor_and_time(a: Sample, b: Sample) -> Bool {
-  a.sensor < b.sensor or (a.sensor == b.sensor and a.time < b.time)
-}
-
 test "a NaN in a key's second part is caught too" {
   lists = each<List<List<Sample>>>(
     // The marker would hide time 2.
@@ -124,37 +100,19 @@ test "a NaN in a key's second part is caught too" {
   expect panic_of(() => run(merge, lists, by_sensor_and_time)) == no_order
 }
 
-pub type Digit = Int where 0 <= it <= 2
-pub type Drawn = List<(Digit, Digit)>
-
-pub fn samples(keys: Drawn) -> List<Sample> {
-  keys.sorted().map(((sensor, time)) => sample(sensor, F64(time)))
-}
-
 test "one NaN is caught exactly if its sensor has two times that differ, wherever they are" (
   merge: Merge,
-  sensor: Digit,
-  older: List<Drawn>,
-  ahead: Drawn,
-  behind: Drawn,
-  newer: List<Drawn>,
+  drawn: AroundNan,
 ) {
-  // What's behind the NaN needn't be in order with what's ahead of it.
-  with_nan = samples(ahead.filter(key => key.0 <= sensor))
-    + [sample(sensor, nan)]
-    + samples(behind.filter(key => key.0 >= sensor))
-
-  lists = older.map(samples) + [with_nan] + newer.map(samples)
-  keys = (older + [ahead, behind] + newer).flat_map(list => list.filter(key => key.0 == sensor))
-  expected: Text? = if Set.of(keys).size > 1 { no_order } else { none }
-  expect panic_of(() => run(merge, lists, by_sensor_and_time)) == expected
+  lists = drawn.lists()
+  expect panic_of(() => run(merge, lists, by_sensor_and_time)) == drawn.expected_panic()
 }
 
 // Drawn lists mostly give a NaN away several times over. Here there's just one sign of it.
 test "it's caught if all of one time are ahead of it, and all of another behind" {
   (ahead, behind) = each((1.0, 2.0), (2.0, 1.0))
   times = List.filled(each(1..=3), ahead) + [nan] + List.filled(each(1..=3), behind)
-  lists: List<List<Sample>> = [[sample(0, 0.0)] + times.map(time => sample(1, time))]
+  lists: List<List<Sample>> = [with_times(times)]
   expect panic_of(() => run(:keep_all, lists, by_sensor_and_time)) == no_order
 }
 

@@ -10,6 +10,8 @@ pub type Merge = keep_all | keep_newest | combine
 
 pub fn by_key(a: Entry, b: Entry) -> Bool { a.key < b.key }
 
+pub fn is_deletion(entry: Entry) -> Bool { entry.is_deletion }
+
 pub fn at(list: Size, position: Size) -> Source { Source { list, position } }
 
 pub fn each_sorted(lists: [List<Entry>]) -> List<List<Entry>> {

@@ -1,11 +1,8 @@
 // Preparing panics if merging any one of the lists alone would.
 import tournament { Unsorted, keep_all, prepare }
-import ./misuse { Digit, Sample, by_sensor_and_time, nan, no_order, panic_of, sample }
-
-// Sensor 0 at time 0, and then sensor 1 at each of these times.
-fn with_times(times: [F64]) -> List<Sample> {
-  [sample(0, 0.0)] + times.map(time => sample(1, time))
-}
+import ./helpers { in_order }
+import ./panics { no_order, panic_of }
+import ./samples { Digit, Sample, by_sensor_and_time, nan, sample, with_times }
 
 test "a NaN in a key's last part is caught before a read can lose an entry to it" {
   lists: List<List<Sample>> = [with_times([1.0, nan, 2.0, each(3.0, nan)])]
@@ -33,16 +30,6 @@ test "README.md's limit: a NaN that its own list doesn't give away can still mis
   prepared = prepare(lists, by_sensor_and_time)
   var reading = prepared.keep_all(:open, :excluded(sample(1, 9.0)))
   expect reading.next(9).map(each => each.item) == with_times([1.0])
-}
-
-// Drops the items that come before the previous one, and those that come before themselves.
-fn in_order<T: Copy>(items: [T], before: fn(T, T) -> Bool) -> List<T> {
-  var kept = List<T>()
-  for item in items {
-    if not before(item, item) and not before(item, kept.last() else item) { kept.push(item) }
-  }
-
-  kept
 }
 
 fn expect_panic_of_a_merge<T: Copy + Owned>(drawn: [List<T>], take before: fn(T, T) -> Bool) {

@@ -1,10 +1,10 @@
 import tournament { Bound, Merged, Unsorted, keep_all, prepare }
+import ./helpers { less }
 import ./model {
   Entry, PieceSize, at, by_key, cut, each_sorted, is_within, stable_sort, to_the_end,
 }
 import ./rows { Row, by_letter, key, show, three_lists }
 
-fn rising(a: Int, b: Int) -> Bool { a < b }
 fn falling(a: Int, b: Int) -> Bool { a > b }
 
 test "a piece may end among equal keys, and the next goes on from there" {
@@ -34,7 +34,7 @@ test "with falling keys, the start is the larger" {
 
 test "preparing reports an unsorted list" {
   lists: List<List<Int>> = [[1, 2, 3], [1, 5, 9, 8]]
-  expect prepare(lists, rising) fails Unsorted { list: 1, position: 3 }
+  expect prepare(lists, less) fails Unsorted { list: 1, position: 3 }
 }
 
 test "preparing refuses just what a merge does" (lists: List<List<Entry>>) {

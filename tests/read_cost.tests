@@ -2,10 +2,8 @@
 import sim
 import tasks
 import tournament { Bound, Prepared, Source, prepare }
+import ./helpers { less, nothing_is_a_marker }
 import ./model { Merge, at }
-
-fn less<T: Ordered>(a: T, b: T) -> Bool { a < b }
-fn nothing_is_a_marker(_key: Int) -> Bool { false }
 
 // A function that's kept can't count its calls. So this one allocates, which a test can measure.
 fn allocating_less(a: Int, b: Int) -> Bool {

@@ -1,8 +1,8 @@
 // A read that's given an expiry test passes over the entries that have expired.
 import tournament { Bound, prepare }
 import ./model {
-  Entry, Expiry, PieceSize, by_key, cut, each_sorted, is_expired, is_within, newest_entries,
-  stable_sort, to_the_end,
+  Entry, Expiry, PieceSize, by_key, cut, each_sorted, is_deletion, is_expired, is_within,
+  newest_entries, stable_sort, to_the_end,
 }
 import ./rows {
   Negative, Row, by_letter, has_expired, is_marker, key, rows, show, show_combined, sum,
@@ -61,8 +61,6 @@ test "a replaced value or a deleted key doesn't come back when the newest entry 
   var reading = prepared.keep_newest(:open, :open, is_marker, has_expired(_, 5))
   expect reading.next(1).map(each => each.item.key).join(" ") == "b"
 }
-
-fn is_deletion(entry: Entry) -> Bool { entry.is_deletion }
 
 test "the pieces are the range's newest entries that aren't markers and haven't expired" (
   drawn: List<List<Entry>>,

@@ -1,13 +1,11 @@
 // A read catches the caller's bugs as a merge does, wherever its pieces are cut.
 import tournament { Bound, prepare }
-import ./misuse {
-  Digit, Drawn, Sample, both_ways, by_sensor_and_time, key_changed, nan, no_order, not_strict,
-  panic_of, sample, samples,
-}
+import ./helpers { less, nothing_is_a_marker }
 import ./model { Merge }
-
-fn less<T: Ordered>(a: T, b: T) -> Bool { a < b }
-fn nothing_is_a_marker<T>(_item: T) -> Bool { false }
+import ./panics { both_ways, key_changed, no_order, not_strict, panic_of }
+import ./samples {
+  AroundNan, Digit, Drawn, Sample, by_sensor_and_time, nan, panic_for_nan, sample, samples,
+}
 
 // Reads a range to its end, in pieces of one size.
 fn read_out<T: Copy>(
@@ -58,24 +56,14 @@ test "two keys that are each before the other are caught, even in different piec
 
 test "a read of a whole sensor catches one NaN exactly if a merge does" (
   merge: Merge,
-  sensor: Digit,
-  older: List<Drawn>,
-  ahead: Drawn,
-  behind: Drawn,
-  newer: List<Drawn>,
+  drawn: AroundNan,
   extra_size: Digit,
 ) {
-  with_nan = samples(ahead.filter(key => key.0 <= sensor))
-    + [sample(sensor, nan)]
-    + samples(behind.filter(key => key.0 >= sensor))
-
-  lists = older.map(samples) + [with_nan] + newer.map(samples)
-  keys = (older + [ahead, behind] + newer).flat_map(list => list.filter(key => key.0 == sensor))
-  expected: Text? = if Set.of(keys).size > 1 { no_order } else { none }
-  start: Bound<Sample> = :included(sample(sensor, 0.0))
-  end: Bound<Sample> = :included(sample(sensor, 2.0))
+  lists = drawn.lists()
+  start: Bound<Sample> = :included(sample(drawn.sensor, 0.0))
+  end: Bound<Sample> = :included(sample(drawn.sensor, 2.0))
   expect panic_of(() => read_out(merge, lists, by_sensor_and_time, start, end, 1 + extra_size))
-    == expected
+    == drawn.expected_panic()
 }
 
 fn has_no_time(entry: Sample) -> Bool { entry.time.is_nan() }
@@ -156,9 +144,8 @@ test "a NaN in a bound's last part is caught exactly if its sensor has two times
   sensor: Digit,
   drawn: List<Drawn>,
 ) {
-  keys = drawn.flat_map(list => list.filter(key => key.0 == sensor))
-  expected: Text? = if Set.of(keys).size > 1 { no_order } else { none }
-  expect panic_of_bound(drawn.map(samples), by_sensor_and_time, sample(sensor, nan)) == expected
+  expect panic_of_bound(drawn.map(samples), by_sensor_and_time, sample(sensor, nan))
+    == panic_for_nan(sensor, drawn)
 }
 
 test "the search for the end doesn't stop at a NaN, and leave it unseen with keys still to come" {

@@ -1,8 +1,9 @@
 import tournament { Bound, prepare }
-import ./model { Entry, PieceSize, by_key, cut, each_sorted, is_within, newest_entries, to_the_end }
-import ./rows { Row, by_letter, is_marker, key, show, three_lists }
-
-fn nothing_is_a_marker(_row: Row) -> Bool { false }
+import ./helpers { nothing_is_a_marker }
+import ./model {
+  Entry, PieceSize, by_key, cut, each_sorted, is_deletion, is_within, newest_entries, to_the_end,
+}
+import ./rows { by_letter, is_marker, key, show, three_lists }
 
 test "deleted keys don't count toward a piece, and another read doesn't disturb it" {
   lists = three_lists()
@@ -23,8 +24,6 @@ test "a read of one deleted key gives nothing" {
   var reading = prepared.keep_newest(:included(key("e")), :included(key("e")), is_marker)
   expect reading.next(1).is_empty()
 }
-
-fn is_deletion(entry: Entry) -> Bool { entry.is_deletion }
 
 test "the pieces are the range's newest entries that aren't markers" (
   drawn: List<List<Entry>>,

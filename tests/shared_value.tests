@@ -1,10 +1,8 @@
 // A large value that a read's tests go by is never copied, if it's passed as README.md shows.
 import sim
 import tournament { Merged, prepare }
+import ./helpers { less, nothing_is_a_marker }
 import ./model { Merge, at }
-
-fn less(a: Int, b: Int) -> Bool { a < b }
-fn nothing_is_a_marker(_id: Int) -> Bool { false }
 
 fn is_withdrawn(id: Int, withdrawn: Frozen<Set<Int>>) -> Bool { withdrawn.has(id) }
 
