@@ -2,7 +2,8 @@
 import sim
 import tasks
 import tournament { Bound, Prepared, Source, prepare }
-import ./helpers { less, nothing_is_a_marker }
+import ./any_read { start_read }
+import ./helpers { less }
 import ./model { Merge, at }
 
 // A function that's kept can't count its calls. So this one allocates, which a test can measure.
@@ -28,26 +29,10 @@ fn one_by_one(
   pieces: Size,
   is_expired: (fn(Int) -> Bool)? = none,
 ) -> List<(Int, Source)> {
+  var reading = start_read(merge, prepared, start, end, is_expired)
   var results = List<(Int, Source)>()
-  match merge {
-    :keep_all => {
-      var reading = prepared.keep_all(start, end, is_expired)
-      for _ in 0..pieces {
-        results += reading.next(1).map(each => (each.item, each.source))
-      }
-    }
-    :keep_newest => {
-      var reading = prepared.keep_newest(start, end, nothing_is_a_marker, is_expired)
-      for _ in 0..pieces {
-        results += reading.next(1).map(each => (each.item, each.source))
-      }
-    }
-    :combine => {
-      var reading = prepared.combine(start, end, is_expired)
-      for _ in 0..pieces {
-        results += reading.next(1, (edit _, _) => {}).map(each => (each.item, each.sources[0]))
-      }
-    }
+  for _ in 0..pieces {
+    results += reading.next(1).map(each => (each.item, each.source))
   }
 
   results

@@ -1,6 +1,7 @@
 // A read catches the caller's bugs as a merge does, wherever its pieces are cut.
 import tournament { Bound, prepare }
-import ./helpers { less, nothing_is_a_marker }
+import ./any_read { start_read }
+import ./helpers { less }
 import ./model { Merge }
 import ./panics { both_ways, key_changed, no_order, not_strict, panic_of }
 import ./samples {
@@ -18,20 +19,8 @@ fn read_out<T: Copy>(
   is_expired: (fn(T) -> Bool)? = none,
 ) {
   prepared = prepare(lists, before)
-  match merge {
-    :keep_all => {
-      var reading = prepared.keep_all(start, end, is_expired)
-      while reading.next(size).size == size {}
-    }
-    :keep_newest => {
-      var reading = prepared.keep_newest(start, end, nothing_is_a_marker, is_expired)
-      while reading.next(size).size == size {}
-    }
-    :combine => {
-      var reading = prepared.combine(start, end, is_expired)
-      while reading.next(size, (edit _, _) => {}).size == size {}
-    }
-  }
+  var reading = start_read(merge, prepared, start, end, is_expired)
+  reading.finish(size)
 }
 
 fn at_most(a: Int, b: Int) -> Bool { a <= b }

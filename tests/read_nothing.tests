@@ -1,23 +1,12 @@
 import tournament { Bound, prepare }
+import ./any_read { start_read }
 import ./model { Merge }
-import ./rows { Row, by_letter, is_marker, key, sum, three_lists }
+import ./rows { Row, by_letter, is_marker, key, three_lists }
 
 fn first_size(merge: Merge, lists: [List<Row>], start: Bound<Row>, end: Bound<Row>) -> Size {
   prepared = prepare(lists, by_letter)
-  match merge {
-    :keep_all => {
-      var reading = prepared.keep_all(start, end)
-      reading.next(1).size
-    }
-    :keep_newest => {
-      var reading = prepared.keep_newest(start, end, is_marker)
-      reading.next(1).size
-    }
-    :combine => {
-      var reading = prepared.combine(start, end)
-      reading.next(1, sum).size
-    }
-  }
+  var reading = start_read(merge, prepared, start, end, is_deletion: is_marker)
+  reading.next(1).size
 }
 
 test "a range that's empty, backward or beyond the last key gives nothing" {

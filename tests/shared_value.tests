@@ -1,6 +1,7 @@
 // A large value that a read's tests go by is never copied, if it's passed as README.md shows.
 import sim
 import tournament { Merged, prepare }
+import ./any_read { start_read }
 import ./helpers { less, nothing_is_a_marker }
 import ./model { Merge, at }
 
@@ -41,21 +42,14 @@ fn bytes_for_a_read(merge: Merge, set_size: Size) -> Int {
   withdrawn = Frozen.of(negative_ids(set_size))
   sim.bytes_allocated(() => {
     prepared = prepare(lists, is_lower(_, _, withdrawn))
-    match merge {
-      :keep_all => {
-        var reading = prepared.keep_all(:open, :open, is_withdrawn(_, withdrawn))
-        while reading.next(1).size == 1 {}
-      }
-      :keep_newest => {
-        var reading =
-          prepared.keep_newest(:open, :open, is_withdrawn(_, withdrawn), is_withdrawn(_, withdrawn))
-        while reading.next(1).size == 1 {}
-      }
-      :combine => {
-        var reading = prepared.combine(:open, :open, is_withdrawn(_, withdrawn))
-        while reading.next(1, (edit _, _) => {}).size == 1 {}
-      }
-    }
+    var reading = start_read(
+      merge,
+      prepared,
+      is_expired: is_withdrawn(_, withdrawn),
+      is_deletion: is_withdrawn(_, withdrawn),
+    )
+
+    reading.finish(size: 1)
   })
 }
 
