@@ -1,12 +1,10 @@
 import tournament { Merged, Source, Unsorted, keep_newest }
-import ./model { Entry, Key, at, by_key, each_sorted, newest_entries }
+import ./model { Entry, Key, at, by_key, each_sorted, is_deletion, newest_entries }
 
 fn put(key: Key) -> Entry { Entry { key } }
 fn deletion(key: Key) -> Entry { Entry { key, is_deletion: true } }
 
-fn live(lists: [List<Entry>]) -> List<Merged<Entry>> {
-  keep_newest(lists, by_key, entry => entry.is_deletion)
-}
+fn live(lists: [List<Entry>]) -> List<Merged<Entry>> { keep_newest(lists, by_key, is_deletion) }
 
 fn survivors(lists: [List<Entry>]) -> List<Source> { live(lists).map(each => each.source) }
 
@@ -40,14 +38,4 @@ test "an unsorted list is reported, even if all of it is hidden" {
 test "each key has its newest entry, unless that's a marker" (drawn: List<List<Entry>>) {
   lists = each_sorted(drawn)
   expect live(lists) == newest_entries(lists).filter(each => not each.item.is_deletion)
-}
-
-test "merging the newer lists first changes nothing, if that keeps the markers" (
-  older: List<List<Entry>>,
-  newer: List<List<Entry>>,
-) {
-  compacted = keep_newest(each_sorted(newer), by_key, _ => false).map(each => each.item)
-  in_stages = live(each_sorted(older) + [compacted])
-  at_once = live(each_sorted(older + newer))
-  expect in_stages.map(each => each.item) == at_once.map(each => each.item)
 }

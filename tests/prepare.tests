@@ -9,6 +9,13 @@ test "a NaN in a key's last part is caught before a read can lose an entry to it
   expect panic_of(() => _ = prepare(lists, by_sensor_and_time)) == no_order
 }
 
+test "so is one that's ahead of any of its sensor's times, if those differ" {
+  var times = List.filled_by(each(2..=6), time => F64(time))
+  times.insert(each(0..times.size), nan)
+  lists: List<List<Sample>> = [with_times(times)]
+  expect panic_of(() => _ = prepare(lists, by_sensor_and_time)) == no_order
+}
+
 test "an unsorted list is reported instead, even if it's a later one" {
   lists: List<List<Sample>> = [with_times([1.0, nan, 2.0, 3.0]), [sample(2, 0.0), sample(0, 0.0)]]
   expect prepare(lists, by_sensor_and_time) fails Unsorted { list: 1, position: 1 }

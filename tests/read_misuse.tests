@@ -6,6 +6,7 @@ import ./model { Merge }
 import ./panics { both_ways, key_changed, no_order, not_strict, panic_of }
 import ./samples {
   AroundNan, Digit, Drawn, Sample, by_sensor_and_time, nan, panic_for_nan, sample, samples,
+  with_times,
 }
 
 // Reads a range to its end, in pieces of one size.
@@ -138,11 +139,17 @@ test "a NaN in a bound's last part is caught exactly if its sensor has two times
 }
 
 test "the search for the end doesn't stop at a NaN, and leave it unseen with keys still to come" {
-  var times = List.filled_by(each(2..=6), time => F64(time))
+  var times = List.filled(each(1..=6), 1.0)
   times.insert(each(0..times.size), nan)
-  lists: List<List<Sample>> = [[sample(0, 0.0)] + times.map(time => sample(1, time))]
+  lists: List<List<Sample>> = [with_times(times), [sample(1, 2.0)]]
   end: Bound<Sample> = :excluded(sample(1, 9.0))
-  expect panic_of(() => read_out(:keep_all, lists, by_sensor_and_time, :open, end)) == no_order
+
+  // The NaN's own list doesn't give it away, so neither preparing nor starting the read panics.
+  prepared = prepare(lists, by_sensor_and_time)
+  _ = prepared.keep_all(:open, end)
+  size = each(1, 9)
+  expect panic_of(() => read_out(:keep_all, lists, by_sensor_and_time, :open, end, size))
+    == no_order
 }
 
 test "a NaN that passes for its sensor's one time in a merge does so in a read" {

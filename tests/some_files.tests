@@ -1,6 +1,6 @@
 // Replacing some files by their merge, as README.md says to, changes no later read.
 import tournament { prepare }
-import ./model { Key }
+import ./model { Entry, Key, by_key, each_sorted, is_deletion }
 import ./rows { Row, by_letter, has_expired, is_marker, rows }
 
 // This is README.md's function.
@@ -49,4 +49,16 @@ test "whichever neighbors are merged, and however often, a read gives the same a
   }
 
   for time in -1..=3 { expect read_at(files, time) == read_at(original, time) }
+}
+
+fn live_entries(lists: [List<Entry>]) -> List<Entry> {
+  tournament.keep_newest(lists, by_key, is_deletion).map(each => each.item)
+}
+
+test "merging the newer lists first changes nothing, if that keeps the markers" (
+  older: List<List<Entry>>,
+  newer: List<List<Entry>>,
+) {
+  compacted = tournament.keep_newest(each_sorted(newer), by_key, _ => false).map(each => each.item)
+  expect live_entries(each_sorted(older) + [compacted]) == live_entries(each_sorted(older + newer))
 }
