@@ -1,10 +1,9 @@
 // A combining function may make a merge of its own, whose unsorted list isn't one of the caller's.
 import tournament { Combined, Unsorted, UnsortedInAdd, combine_merging, keep_all, prepare }
+import ./helpers { less }
+import ./index { Term, by_key, has_expired, three_lists }
 import ./model { at }
-
-data Term { key: Int, pages: List<Int> }
-
-fn by_key(a: Term, b: Term) -> Bool { a.key < b.key }
+import ./panics { key_changed, panic_of }
 
 fn merge_pages(edit total: Term, next: Term) {
   total.pages = keep_all([total.pages, next.pages], (a, b) => a < b).map(page => page.item)
@@ -55,6 +54,42 @@ test "a list of the caller's that is unsorted is still blamed" {
   expect combine_merging(lists, by_key, merge_pages) fails Unsorted { list: 1, position: 1 }
   expect message_of(() => combine_merging(lists, by_key, merge_pages))
     == "list 1 is out of order at position 1"
+}
+
+test "unsorted pages only fail a read until they expire" {
+  lists = three_lists()
+  prepared = prepare(lists, by_key)
+  var later = prepared.combine(:open, :open, has_expired(_, 5))
+  expect later.next_merging(9, merge_pages)
+    == [Combined { item: Term { key: 1, pages: [0, 1, 2, 5] }, sources: [at(0, 0), at(2, 0)] }]
+
+  var earlier = prepared.combine(:open, :open, has_expired(_, 4))
+  expect earlier.next_merging(9, merge_pages) fails UnsortedInAdd { list: 1, position: 2 }
+}
+
+fn read_pages(edit total: Term, next: Term) {
+  both: List<List<Int>> = [total.pages, next.pages]
+  prepared = prepare(both, less)
+  var reading = prepared.keep_all(:open, :open)
+  total.pages = reading.next(Int.max_value()).map(page => page.item)
+}
+
+test "a function that prepares and reads the pages is reported as one that merges them is" {
+  expect combine_merging(three_lists(), by_key, read_pages) fails UnsortedInAdd {
+    list: 1,
+    position: 2,
+  }
+}
+
+test "a changed key is caught, as with a function that makes no merge" {
+  lists = three_lists()
+  expect panic_of(() => _ = combine_merging(lists, by_key, (edit total, _) => total.key = 2))
+    == key_changed
+  expect panic_of(() => {
+    prepared = prepare(lists, by_key)
+    var reading = prepared.combine(:open, :open)
+    _ = reading.next_merging(1, (edit total, _) => total.key = 2)
+  }) == key_changed
 }
 
 data NoPages { key: Int }

@@ -2,7 +2,7 @@ import tournament { Bound, Combined, CombineRead, prepare }
 import ./model {
   Entry, Expiry, Key, PieceSize, by_key, each_sorted, is_expired, is_within, mix, mixed_entries,
 }
-import ./rows { Negative, by_letter, key, rows, show_combined, sum, three_lists }
+import ./rows { Negative, Row, by_letter, key, rows, show_combined, sum, three_lists }
 
 test "a read of one key combines all of its entries" {
   lists = three_lists()
@@ -22,6 +22,26 @@ test "a request that fails leaves the read where it was" {
 
   var rest = prepared.combine(:excluded(key("c")), :open)
   expect show_combined(rest.next(9, (edit _, _) => panic("the sum was called"))) == "d4@2.1"
+}
+
+data NotSummed {}
+
+fn sum_except_c(edit total: Row, next: Row) {
+  if next.key == "c" { fail NotSummed {} }
+  sum(edit total, next)
+}
+
+fn keep_larger(edit total: Row, next: Row) {
+  if next.value is some(value) { total.value = max(value, total.value else value) }
+}
+
+test "each key is built by the function of the request that hands it out" {
+  lists = rows(["a1 b2 c3", "a10 b20 c30"])
+  prepared = prepare(lists, by_letter)
+  var reading = prepared.combine(:open, :open)
+  expect show_combined(reading.next(1, sum)) == "a11@0.0,1.0"
+  expect reading.next(2, sum_except_c) fails NotSummed {}
+  expect show_combined(reading.next(2, keep_larger)) == "b20@0.1,1.1 c30@0.2,1.2"
 }
 
 data Word { text: Str, times: Int = 1 }

@@ -110,6 +110,13 @@ test "a NaN for either bound panics" {
   expect panic_of_bound<F64>([[1.0], [2.0]], less, nan) == no_order
 }
 
+test "it panics as the read starts, even with no key in reach" {
+  merge = each(Merge.all)
+  lists: List<List<F64>> = [[1.0], [2.0]]
+  prepared = prepare(lists, less)
+  expect panic_of(() => _ = start_read(merge, prepared, :included(9.0), :included(nan))) == no_order
+}
+
 test "a NaN bound panics exactly if preparing would for such a key" (drawn: List<List<Digit>>) {
   lists = drawn.map(keys => keys.sorted().map(key => F64(key)))
   with_key = lists + [[nan].list()]
