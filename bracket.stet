@@ -4,9 +4,10 @@
 // The bracket is a binary tree in one list. Node 1 is the final, node n is the match between nodes
 // 2n and 2n + 1, and with k lists, node k + i is the leaf for list i. That works for any k.
 
-part proofs/bracket
+part proofs/bracket, terms/bracket
 
-import ./source { Source, can_merge, is_in, is_in_order, is_valid_order, item_at, precedes }
+import ./source { Source, item_at }
+import ./terms/lists { can_merge, is_in, is_in_order, is_valid_order, precedes }
 import ./ties { Ties, report }
 
 // Hundreds of lists are more than a processor reads ahead in by itself.
@@ -20,36 +21,6 @@ pub type Bracket<T> {
   winners: List<Size>,
   // Sees every item that's popped.
   ties: Ties<T>,
-}
-
-// Whether the results that the bracket holds are those that this comparison gives.
-//
-// The claims here have this as a condition. As a `proved require` or a claim on the type, every
-// program that imports the package would have to prove it again for its own comparison.
-pub spec fn Bracket.is_ready(self, before: fn(T, T) -> Bool) -> Bool {
-  is_all_played(@lists, @fronts, @winners, before)
-}
-
-// Whether the lists have an item here that hasn't been popped yet.
-pub spec fn Bracket.is_left(self, source: Source) -> Bool {
-  is_in(@lists, source) and source.list < @fronts.size and source.position >= @fronts[source.list]
-}
-
-// How many items haven't been popped yet.
-pub spec fn Bracket.left_count(self) -> Int { left_in_first(@lists, @fronts, @lists.size) }
-
-// Whether a stable sort puts this item ahead of all that are left.
-pub spec fn Bracket.has_passed(self, source: Source, before: fn(T, T) -> Bool) -> Bool {
-  every other: Source {
-    if @is_left(other) { precedes(@lists, source, other, before) }
-  }
-}
-
-// Whether this item's key comes strictly before those of all that are left.
-pub spec fn Bracket.has_passed_key(self, item: T, before: fn(T, T) -> Bool) -> Bool {
-  every other: Source {
-    if @is_left(other) { before(item, @lists[other.list][other.position]) }
-  }
 }
 
 // Plays every match once. Every later call has to be given the same comparison.

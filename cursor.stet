@@ -3,11 +3,14 @@
 // A list counts as having run out when it has no more in the range. If what's beyond went on
 // competing, a NaN there could beat the other lists' items, and end the read too soon.
 
+part terms/cursor
+
 import ./bracket { Bracket, peek_is_first }
 import ./range { Bound, Checked, is_within }
-import ./source {
-  Source, have_equal_keys, is_ahead_of, is_whole_key, is_older, are_sorted, is_in, is_live,
-  is_valid_order, item_at, precedes,
+import ./source { Source, item_at }
+import ./terms/lists {
+  are_sorted, have_equal_keys, is_ahead_of, is_in, is_live, is_older, is_valid_order, is_whole_key,
+  precedes,
 }
 
 pub type Cursor<T> {
@@ -18,76 +21,6 @@ pub type Cursor<T> {
   ends: List<Size>,
   // The read's test, if it has one. An entry that hasn't expired is called live.
   pub readonly is_expired: (fn(T) -> Bool)?,
-}
-
-// As for a bracket, the claims here have this as a condition.
-pub spec fn Cursor.is_ready(self) -> Bool {
-  @checked.is_ready()
-    and identical(@bracket.lists, @checked.lists)
-    and @bracket.is_ready(@checked.before)
-    and @ends.size == @bracket.fronts.size == @checked.lists.size
-    and every list, items in @checked.lists {
-      @ends[list] <= items.size
-        and (@bracket.fronts[list] < @ends[list] or @bracket.fronts[list] >= items.size)
-    }
-}
-
-// Whether the range has an item here that hasn't been popped yet.
-pub spec fn Cursor.is_left(self, source: Source) -> Bool {
-  @bracket.is_left(source) and source.list < @ends.size and source.position < @ends[source.list]
-}
-
-pub spec fn Cursor.is_live(self, source: Source) -> Bool {
-  is_live(@checked.lists, source, @is_expired)
-}
-
-pub spec fn Cursor.is_due(self, source: Source) -> Bool { @is_left(source) and @is_live(source) }
-
-pub spec fn Cursor.has_run_out(self) -> Bool {
-  every source: Source { not @is_left(source) }
-}
-
-// This falls with each item that's popped.
-pub spec fn Cursor.most_left(self) -> Int { @bracket.left_count() }
-
-// Whether a stable sort puts this item ahead of all that are left.
-pub spec fn Cursor.has_passed(self, source: Source) -> Bool {
-  every other: Source {
-    if @is_left(other) { precedes(@checked.lists, source, other, @checked.before) }
-  }
-}
-
-// Whether this item's key comes strictly before those of all that are left.
-pub spec fn Cursor.has_passed_key(self, item: T) -> Bool {
-  every other: Source {
-    if @is_left(other) {
-      @checked.before(item, @checked.lists[other.list][other.position])
-    }
-  }
-}
-
-// Whether every newer entry for a key is left, if an older one is.
-pub spec fn Cursor.has_newer_entries(self) -> Bool {
-  every source: Source {
-    every other: Source {
-      if @is_left(source)
-          and is_older(source, other)
-          and have_equal_keys(@checked.lists, source, other, @checked.before) {
-        @is_left(other)
-      }
-    }
-  }
-}
-
-// Whether all the entries for a key are left, if any is.
-pub spec fn Cursor.is_between_keys(self) -> Bool {
-  every source: Source {
-    every other: Source {
-      if @is_left(source) and have_equal_keys(@checked.lists, source, other, @checked.before) {
-        @is_left(other)
-      }
-    }
-  }
 }
 
 pub fn Cursor.new(

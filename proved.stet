@@ -7,7 +7,8 @@ part proofs/floats, proofs/misuse, proofs/pieces
 
 import ./cursor { Cursor }
 import ./input { shows_a_difference }
-import ./source { Source, have_equal_keys, is_in, is_newest, is_older, is_valid_order }
+import ./source { Source }
+import ./terms/lists { have_equal_keys, is_in, is_newest, is_older, is_valid_order }
 import ./tournament {
   Bound, Combined, CombineRead, KeepAllRead, KeepNewestRead, Merged, Unsorted, folded,
   has_true_sources, is_fold, is_full, is_grouped_by_key, is_piece, is_stably_sorted, times_listed,

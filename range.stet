@@ -1,7 +1,9 @@
 // Finds where a range of keys starts and ends in lists that have been checked.
 
+part proofs/range, terms/range
+
 import ./input { OrderedPair, Unsorted, check_each_alone, check_key, check_sorted, is_pair_for }
-import ./source { Source, are_sorted, can_merge, is_in, is_in_order, is_valid_order }
+import ./terms/lists { are_sorted, can_merge, is_in, is_in_order, is_valid_order }
 import ./ties { bridges, report }
 
 // One end of a range. Only the item's key counts, and it needn't be in any list.
@@ -13,10 +15,6 @@ pub type Checked<T> {
   pub readonly before: fn(T, T) -> Bool,
   // What every key was tried against, as each bound will be.
   pair: OrderedPair?,
-}
-
-pub spec fn Checked.is_ready(self) -> Bool {
-  are_sorted(@lists, @before) and is_pair_for(@pair, @lists, @before)
 }
 
 pub fn Checked.new(lists: [List<T>], take before: fn(T, T) -> Bool) -> Checked<T> fails Unsorted {
@@ -105,49 +103,4 @@ fn find_ties<T>(items: [T], key: T, before: fn(T, T) -> Bool) -> Span {
   // A NaN among lower keys can stop the first search too soon, and they mustn't pass for ties.
   if start < end and before(items[end - 1], key) { return Span { start: end, end } }
   Span { start, end }
-}
-
-// The claims are written in these terms.
-
-pub spec fn is_within<T>(
-  item: T,
-  start: Bound<T>,
-  end: Bound<T>,
-  before: fn(T, T) -> Bool,
-) -> Bool {
-  is_from(item, start, before) and is_up_to(item, end, before)
-}
-
-spec fn is_from<T>(item: T, start: Bound<T>, before: fn(T, T) -> Bool) -> Bool {
-  match start {
-    :included(key) => not before(item, key)
-    :excluded(key) => before(key, item)
-    :open => true
-  }
-}
-
-spec fn is_up_to<T>(item: T, end: Bound<T>, before: fn(T, T) -> Bool) -> Bool {
-  match end {
-    :included(key) => not before(key, item)
-    :excluded(key) => before(item, key)
-    :open => true
-  }
-}
-
-spec fn is_span_of<T>(span: Span, key: T, items: [T], before: fn(T, T) -> Bool) -> Bool {
-  span.start <= span.end <= items.size
-    and if is_valid_order(before) and is_in_order(items, before) {
-      every position, item in items {
-        (position < span.start) == before(item, key) and (position >= span.end) == before(key, item)
-      }
-    }
-}
-
-// If neighbors are in order, so are any two.
-proof fn sorted_pairwise<T>(items: [T], before: fn(T, T) -> Bool) {
-  claim if is_valid_order(before) and is_in_order(items, before) {
-    every late in 0..items.size {
-      every early in 0..late { not before(items[late], items[early]) }
-    }
-  }
 }

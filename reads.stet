@@ -6,8 +6,6 @@
 // A read may be started with `is_expired`, and then passes over the entries that it's true of. It's
 // kept for all the pieces, so it has to be a named function, such as `has_expired(_, now)`.
 // Each read copies the arguments that are stored with its tests, so put a large one in a `Frozen`.
-//
-// The claims here are written in the terms of proofs/reads.stet.
 
 part of tournament
 

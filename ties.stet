@@ -4,7 +4,7 @@
 // input.stet tries every item against the same two. That misses a key such as (sensor, NaN), which
 // has its place among other sensors' keys, and only ties with those of its own.
 
-import ./source { is_valid_order }
+import ./terms/lists { is_valid_order }
 
 // The ways in which a comparison can show that it isn't a consistent order.
 pub type Misuse = no_place | both_ways
