@@ -99,7 +99,7 @@ pub fn Cursor.pop(edit self) -> Source? {
 // The same, but first moves past any entries that have expired.
 fn Cursor.pop_live(edit self) -> Source? {
   spec was = old self
-  spec was_sound = was.is_ready() and is_valid_order(was.checked.before)
+  spec was_in_order = was.pops_in_order()
 
   claim identical(@checked, was.checked) and identical(@is_expired, was.is_expired)
   claim if was.is_ready() { @is_ready() }
@@ -116,7 +116,7 @@ fn Cursor.pop_live(edit self) -> Source? {
     }
   }
 
-  claim if was_sound and result is some(popped) {
+  claim if was_in_order and result is some(popped) {
     every other: Source {
       @is_left(other)
         == (was.is_left(other) and precedes(@checked.lists, popped, other, @checked.before))
@@ -137,7 +137,7 @@ fn Cursor.pop_live(edit self) -> Source? {
       }
     }
 
-    invariant if was_sound {
+    invariant if was_in_order {
       every other: Source {
         if was.is_left(other) and not @is_left(other) { @has_passed(other) }
       }
@@ -153,8 +153,7 @@ fn Cursor.pop_live(edit self) -> Source? {
 // first.
 pub fn Cursor.pop_key(edit self) -> List<Source>? {
   spec was_ready = (old self).is_ready()
-  spec was_sound =
-    was_ready and is_valid_order((old @checked).before) and (old self).is_between_keys()
+  spec was_between_keys = (old self).pops_in_order() and (old self).is_between_keys()
 
   claim identical(@checked, old @checked) and identical(@is_expired, old @is_expired)
   claim if was_ready { @is_ready() }
@@ -165,8 +164,8 @@ pub fn Cursor.pop_key(edit self) -> List<Source>? {
   }
 
   claim if was_ready and result is none { @has_run_out() }
-  claim if was_sound { @is_between_keys() }
-  claim if was_sound and result is some(popped) {
+  claim if was_between_keys { @is_between_keys() }
+  claim if was_between_keys and result is some(popped) {
     is_whole_key(popped, @checked.lists, @checked.before, @is_expired)
       and @has_passed_key(@checked.lists[popped[0].list][popped[0].position])
   }
@@ -186,7 +185,7 @@ pub fn Cursor.pop_key(edit self) -> List<Source>? {
       }
     }
 
-    invariant if was_sound {
+    invariant if was_between_keys {
       every other: Source {
         if is_ahead_of(oldest, other, @checked.lists, @checked.before) {
           @is_left(other) == (old self).is_left(other)
@@ -194,8 +193,8 @@ pub fn Cursor.pop_key(edit self) -> List<Source>? {
       }
     }
 
-    invariant if was_sound { sources.strictly_sorted(is_older) }
-    invariant if was_sound {
+    invariant if was_between_keys { sources.strictly_sorted(is_older) }
+    invariant if was_between_keys {
       every each in sources {
         have_equal_keys(@checked.lists, first, each, @checked.before) and @has_passed(each)
       }
@@ -209,7 +208,7 @@ pub fn Cursor.pop_key(edit self) -> List<Source>? {
 
 // Whether the range's next item has the same key as one that was already popped.
 pub fn Cursor.next_ties_with(self, popped: T) -> Bool {
-  claim if @is_ready() and is_valid_order(@checked.before) { result == not @has_passed_key(popped) }
+  claim if @pops_in_order() { result == not @has_passed_key(popped) }
 
   proof if @is_ready() { peek_is_first(@bracket, @checked.before) }
   @bracket.next_ties_with(popped, @checked.before)

@@ -101,7 +101,7 @@ pub fn KeepNewestRead.next<T: Copy>(edit self, count: Int) -> List<Merged<T>> {
   require count >= 0
 
   spec was = old @cursor
-  spec was_sound = was.is_ready() and is_valid_order(was.checked.before) and was.has_newer_entries()
+  spec had_newer_entries = was.pops_in_order() and was.has_newer_entries()
 
   claim identical(@cursor.checked, was.checked) and identical(@is_deletion, old @is_deletion)
   claim identical(@cursor.is_expired, was.is_expired)
@@ -109,7 +109,7 @@ pub fn KeepNewestRead.next<T: Copy>(edit self, count: Int) -> List<Merged<T>> {
     @cursor.is_ready() and is_full(result.size, count, @cursor.has_run_out())
   }
 
-  claim if was_sound { @has_given(result, was) and @cursor.has_newer_entries() }
+  claim if had_newer_entries { @has_given(result, was) and @cursor.has_newer_entries() }
 
   var piece = List<Merged<T>>()
   while piece.size < count and @cursor.pop() is some(source) {
@@ -117,12 +117,12 @@ pub fn KeepNewestRead.next<T: Copy>(edit self, count: Int) -> List<Merged<T>> {
     invariant identical(@cursor.checked, was.checked) and piece.size <= count
     invariant identical(@cursor.is_expired, was.is_expired)
     invariant if was.is_ready() { @cursor.is_ready() }
-    invariant if was_sound { @cursor.has_newer_entries() }
-    invariant if was_sound { @has_given(piece, was) }
+    invariant if had_newer_entries { @cursor.has_newer_entries() }
+    invariant if had_newer_entries { @has_given(piece, was) }
 
     item = item_at(@cursor.checked.lists, source)
     is_hidden = @cursor.next_ties_with(item)
-    prove if was_sound {
+    prove if had_newer_entries {
       is_hidden != is_newest(was.checked.lists, source, was.checked.before)
     }
 
@@ -177,16 +177,16 @@ pub fn CombineRead.next<T: Copy, E>(
 
   claim identical(@cursor.checked, was.cursor.checked)
   claim identical(@cursor.is_expired, was.cursor.is_expired)
-  claim if was.is_sound() { @is_sound() }
+  claim if was.has_keys_in_line() { @has_keys_in_line() }
 
   // A request that fails uses nothing up.
-  claim if was.is_sound() and fails {
+  claim if was.has_keys_in_line() and fails {
     every source: Source { @is_due(source) == was.is_due(source) }
   }
 
-  claim if was.is_sound() and succeeds { is_full(result.size, count, @has_run_out()) }
-  claim if was.is_sound() and succeeds { @has_given(result, was) }
-  claim if was.is_sound() and succeeds {
+  claim if was.has_keys_in_line() and succeeds { is_full(result.size, count, @has_run_out()) }
+  claim if was.has_keys_in_line() and succeeds { @has_given(result, was) }
+  claim if was.has_keys_in_line() and succeeds {
     every each in result { is_result(each.item, each.sources, was.cursor, add) }
   }
 
@@ -197,12 +197,12 @@ pub fn CombineRead.next<T: Copy, E>(
     decreases count - items.size
     invariant identical(@cursor.checked, checked) and items.size <= min(count, @waiting.size)
     invariant identical(@cursor.is_expired, was.cursor.is_expired)
-    invariant if was.is_sound() { @is_sound() }
-    invariant if was.is_sound() {
+    invariant if was.has_keys_in_line() { @has_keys_in_line() }
+    invariant if was.has_keys_in_line() {
       every source: Source { @is_due(source) == was.is_due(source) }
     }
 
-    invariant if was.is_sound() {
+    invariant if was.has_keys_in_line() {
       every at, item in items { is_result(item, @waiting[at], was.cursor, add) }
     }
 
@@ -239,12 +239,12 @@ fn CombineRead.queue_next_key(edit self) -> Bool {
   claim identical(@cursor.is_expired, was.cursor.is_expired)
   claim @waiting.size == was.waiting.size + Int(result)
   claim every at in 0..was.waiting.size { identical(@waiting[at], was.waiting[at]) }
-  claim if was.is_sound() { result or @cursor.has_run_out() }
-  claim if was.is_sound() {
+  claim if was.has_keys_in_line() { result or @cursor.has_run_out() }
+  claim if was.has_keys_in_line() {
     every source: Source { @is_due(source) == was.is_due(source) }
   }
 
-  claim if was.is_sound() { @is_sound() }
+  claim if was.has_keys_in_line() { @has_keys_in_line() }
 
   sources = @cursor.pop_key() else return false
   spec popped = sources
@@ -257,7 +257,7 @@ fn CombineRead.queue_next_key(edit self) -> Bool {
 // Gives each item the sources of the key that it was built for, which is then no longer waiting.
 fn CombineRead.hand_out<T: Copy>(edit self, take items: List<T>) -> List<Combined<T>> {
   spec was = old self
-  spec are_next_keys = was.is_sound() and was.has_waiting(old items)
+  spec are_next_keys = was.has_keys_in_line() and was.has_waiting(old items)
 
   claim identical(@cursor, was.cursor) and result.size == (old items).size
   claim @waiting.size == was.waiting.size - result.size
@@ -267,7 +267,7 @@ fn CombineRead.hand_out<T: Copy>(edit self, take items: List<T>) -> List<Combine
       and identical(each.sources, was.waiting[at])
   }
 
-  claim if are_next_keys { @is_sound() }
+  claim if are_next_keys { @has_keys_in_line() }
   claim if are_next_keys { @has_given(result, was) }
 
   if items.last() is some(last) { @previous = last }

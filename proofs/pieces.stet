@@ -227,7 +227,8 @@ fn combine_by_pieces<E>(
   var pieces = List<Combined<Entry>>()
   spec at_first = reading
   for done, size in sizes {
-    invariant identical(reading.cursor.checked, at_first.cursor.checked) and reading.is_sound()
+    invariant identical(reading.cursor.checked, at_first.cursor.checked)
+      and reading.has_keys_in_line()
     invariant reading.has_given(pieces, at_first)
     invariant are_results(pieces, lists, expired, add)
     invariant is_full(pieces.size, sizes[..done].sum(), reading.has_run_out())
@@ -245,12 +246,8 @@ fn combine_by_pieces<E>(
   Outcome { pieces, rest }
 }
 
-// A read starts without a panic, and is then sound. If it keeps everything or the newest, a request
-// doesn't panic either, and leaves it sound.
-spec fn is_sound(cursor: Cursor<Entry>) -> Bool {
-  cursor.is_ready() and is_valid_order(cursor.checked.before)
-}
-
+// A read starts without a panic, and then pops in order. If it keeps everything or the newest, a
+// request doesn't panic either, and it still pops in order afterward.
 pub fn start_reads(
   lists: [List<Entry>],
   start: Bound<Entry>,
@@ -260,31 +257,31 @@ pub fn start_reads(
   claim never panics
 
   prepared = tournament.prepare(lists, by_key)
-  expect_sound(prepared.keep_all(start, end, test_for(expired)).cursor)
-  expect_sound(prepared.keep_newest(start, end, is_marker, test_for(expired)).cursor)
-  expect_sound_to_combine(prepared.combine(start, end, test_for(expired)))
+  expect_in_order(prepared.keep_all(start, end, test_for(expired)).cursor)
+  expect_in_order(prepared.keep_newest(start, end, is_marker, test_for(expired)).cursor)
+  expect_keys_in_line(prepared.combine(start, end, test_for(expired)))
 }
 
-fn expect_sound(cursor: Cursor<Entry>) {
-  proved require is_sound(cursor)
+fn expect_in_order(cursor: Cursor<Entry>) {
+  proved require cursor.pops_in_order()
 }
 
-fn expect_sound_to_combine(reading: CombineRead<Entry>) {
-  proved require reading.is_sound()
+fn expect_keys_in_line(reading: CombineRead<Entry>) {
+  proved require reading.has_keys_in_line()
 }
 
 pub fn next_of_all(edit reading: KeepAllRead<Entry>, size: Size) {
-  proved require is_sound(reading.cursor)
+  proved require reading.cursor.pops_in_order()
   claim never panics
-  claim is_sound(reading.cursor)
+  claim reading.cursor.pops_in_order()
 
   _ = reading.next(size)
 }
 
 pub fn next_of_newest(edit reading: KeepNewestRead<Entry>, size: Size) {
-  proved require is_sound(reading.cursor)
+  proved require reading.cursor.pops_in_order()
   claim never panics
-  claim is_sound(reading.cursor)
+  claim reading.cursor.pops_in_order()
 
   _ = reading.next(size)
 }

@@ -14,6 +14,9 @@ pub spec fn Cursor.is_ready(self) -> Bool {
     }
 }
 
+// Whether the cursor is ready and its comparison is consistent, so that it pops in merged order.
+pub spec fn Cursor.pops_in_order(self) -> Bool { @is_ready() and is_valid_order(@checked.before) }
+
 // Whether the range has an item here that hasn't been popped yet.
 pub spec fn Cursor.is_left(self, source: Source) -> Bool {
   @bracket.is_left(source) and source.list < @ends.size and source.position < @ends[source.list]

@@ -62,10 +62,9 @@ spec fn CombineRead.has_passed_key(self, item: T) -> Bool {
 }
 
 // Whether whole keys are waiting, in order, after the previous item and ahead of all that are left.
-internal spec fn CombineRead.is_sound(self) -> Bool {
+internal spec fn CombineRead.has_keys_in_line(self) -> Bool {
   lists = @cursor.checked.lists
-  @cursor.is_ready()
-    and is_valid_order(@cursor.checked.before)
+  @cursor.pops_in_order()
     and @cursor.is_between_keys()
     and (if @previous is some(item) { @has_passed_key(item) })
     and every at in 0..@waiting.size {
