@@ -6,9 +6,9 @@
 
 part proofs/bracket, terms/bracket
 
+import ./comparison { Ties, report }
 import ./source { Source, item_at }
 import ./terms/lists { can_merge, is_in, is_in_order, is_valid_order, precedes }
-import ./ties { Ties, report }
 
 // Hundreds of lists are more than a processor reads ahead in by itself.
 const prefetch_distance = 8

@@ -5,8 +5,8 @@
 
 part proofs/floats, proofs/misuse, proofs/pieces
 
+import ./comparison { shows_a_difference }
 import ./cursor { Cursor }
-import ./input { shows_a_difference }
 import ./source { Source }
 import ./terms/lists { have_equal_keys, is_in, is_newest, is_older, is_valid_order }
 import ./tournament {

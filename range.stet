@@ -2,9 +2,9 @@
 
 part proofs/range, terms/range
 
-import ./input { OrderedPair, Unsorted, check_each_alone, check_key, check_sorted, is_pair_for }
+import ./comparison { BoundCheck, OrderedPair, check_each_alone, is_pair_for }
+import ./input { Unsorted, check_sorted }
 import ./terms/lists { are_sorted, can_merge, is_in, is_in_order, is_valid_order }
-import ./ties { bridges, report }
 
 // One end of a range. Only the item's key counts, and it needn't be in any list.
 pub type Bound<T> = included(T) | excluded(T) | open
@@ -59,24 +59,15 @@ pub fn Checked.ends(self, end: Bound<T>) -> List<Size> {
 // The positions in one list whose items tie with a key. If none do, it's where the key would go.
 data Span { start: Size, end: Size }
 
-// Finds a bound in each list, and panics if it's seen to be a NaN.
+// Finds a bound in each list, and shows what ties with it to a `BoundCheck`, which may panic.
 fn Checked.find(self, key: T) -> List<Span> {
   claim result.size == @lists.size
   claim every list, items in @lists { is_span_of(result[list], key, items, @before) }
 
-  check_key(key, @lists, @pair, @before)
-  var spans = List<Span>(), earlier: read T? = none
+  var check = BoundCheck.new(key, @lists, @pair, @before), spans = List<Span>()
   for items in @lists {
     span = find_ties(items, key, @before)
-
-    // `check_key` misses a key such as (sensor, NaN), but not all that tie with it will be equal.
-    if span.start < span.end {
-      first = items[span.start]
-      if bridges(key, first, items[span.end - 1], @before) { report(:no_place) }
-      if earlier is some(other) and bridges(key, other, first, @before) { report(:no_place) }
-      earlier = first
-    }
-
+    check.admit(items[span.start..span.end], @before)
     spans.push(span)
   }
 

@@ -12,8 +12,9 @@ part reads, terms/merges, terms/reads
 
 import ./blame { call_merging, never_unsorted }
 import ./bracket { Bracket, peek_is_first }
+import ./comparison { shows_no_misuse }
 import ./cursor { Cursor }
-import ./input { check_sorted, is_first_fault, shows_no_misuse }
+import ./input { check_sorted, is_first_fault }
 import ./range { Checked }
 import ./source { item_at }
 import ./terms/lists {

@@ -1,6 +1,6 @@
 // Why the search for two keys that differ misses none of the pairs that it's meant to try.
 
-part of input
+part of comparison
 
 proof fn one_more_searched<T>(
   lists: [List<T>],
