@@ -118,10 +118,13 @@ pub type Ties<T> {
 pub fn Ties.new() -> Ties<T> { Ties { run: [], lower: none } }
 
 // Takes the merge's next item. Every item of a run should tie with the run's first, and come
-// strictly between the items on either side of the run.
+// strictly between the items on either side of the run. There's a test for each of three faults:
+// - A tie upward, as a run ends: an item of the run ties with the item after it.
+// - A drift, as a run grows: the new item differs from the run's first.
+// - A tie downward, as a run grows: the new item ties with the item ahead of the run.
 //
-// Where one doesn't, the keys that show it are compared again, so that the claim needs no fact
-// about the bracket. With one, an importer couldn't prove that a merge of text doesn't panic.
+// Each has `bridges` compare the keys that show it again, so that the claim needs no fact about the
+// bracket. With one, an importer couldn't prove that a merge of text doesn't panic.
 pub fn Ties.admit(edit self, take item: read T, before: fn(T, T) -> Bool) -> Misuse? {
   // A consistent order is never refused.
   claim if is_valid_order(before) { result is none }
@@ -130,6 +133,8 @@ pub fn Ties.admit(edit self, take item: read T, before: fn(T, T) -> Bool) -> Mis
     first = @run[0]
     if before(previous, item) {
       if before(item, previous) { return :both_ways }
+
+      // A tie upward.
       for tied in @run[..@run.size - 1] {
         if not before(tied, item) and bridges(tied, previous, item, before) { return :no_place }
       }
@@ -137,7 +142,10 @@ pub fn Ties.admit(edit self, take item: read T, before: fn(T, T) -> Bool) -> Mis
       @lower = previous
       @run.clear()
     } else {
+      // A drift.
       if @run.size > 1 and bridges(previous, first, item, before) { return :no_place }
+
+      // A tie downward.
       if @lower is some(lower) and not before(lower, item) and bridges(item, lower, first, before) {
         return :no_place
       }
@@ -156,9 +164,11 @@ pub fn check_each_alone<T>(lists: [List<T>], before: fn(T, T) -> Bool) {
   }
 }
 
-// Whether `admit` would refuse an item of this sorted list. Here each run is a part of the list, so
-// it takes no memory. Sharing the tests with `admit` slowed the merges, and tests/prepare.tests
-// checks that the two agree.
+// Whether `Ties.admit` would refuse an item of this sorted list. Here each run is a part of the
+// list, so it takes no memory, and no two neighbors can each be before the other.
+//
+// The three tests are `admit`'s, and tests/prepare.tests checks that the two agree. Sharing them,
+// even as inline functions, adds up to 1% to the instructions for a merge of text.
 fn has_false_tie<T>(items: [T], before: fn(T, T) -> Bool) -> Bool {
   claim if is_valid_order(before) { not result }
 
@@ -168,15 +178,21 @@ fn has_false_tie<T>(items: [T], before: fn(T, T) -> Bool) -> Bool {
     previous = items[position - 1]
     item = items[position]
     if before(previous, item) {
+      // A tie upward.
       for tied in items[start..position - 1] {
         if not before(tied, item) and bridges(tied, previous, item, before) { return true }
       }
 
       start = position
     } else {
+      // A drift.
       if position - start > 1 and bridges(previous, first, item, before) { return true }
-      if items.get(start - 1) is some(lower) and not before(lower, item) {
-        if bridges(item, lower, first, before) { return true }
+
+      // A tie downward.
+      if items.get(start - 1) is some(lower)
+          and not before(lower, item)
+          and bridges(item, lower, first, before) {
+        return true
       }
     }
   }
