@@ -72,18 +72,23 @@ pub fn Bracket.peek(self) -> Source? {
 }
 
 // Returns what `peek` would, and moves past that item. Panics if `ties` refuses it.
-pub fn Bracket.pop(edit self, before: fn(T, T) -> Bool) -> Source? {
+//
+// A read passes `ends`, the position in each list where its range stops. A list that gets there has
+// the rest of its items dropped. Without `inline`, a read takes up to a tenth more instructions.
+pub inline fn Bracket.pop(edit self, before: fn(T, T) -> Bool, ends: [Size]? = none) -> Source? {
   spec was_ready = (old self).is_ready(before)
 
   claim identical(@lists, old @lists)
   claim if was_ready { @is_ready(before) and result == (old self).peek() }
   claim if was_ready {
-    @left_count() == (old self).left_count() - Int(result is not none)
+    most = (old self).left_count() - Int(result is not none)
+    if ends is none or result is none { @left_count() == most } else { @left_count() <= most }
   }
 
   claim if was_ready {
     every other: Source {
-      @is_left(other) == ((old self).is_left(other) and result != other)
+      @is_left(other)
+        == ((old self).is_left(other) and result != other and not is_dropped(other, result, ends))
     }
   }
 
@@ -102,30 +107,11 @@ pub fn Bracket.pop(edit self, before: fn(T, T) -> Bool) -> Source? {
   source = try @peek()
   if @ties.admit(item_at(@lists, source), before) is some(misuse) { report(misuse) }
   @fronts[source.list] += 1
+  if ends is some(limits) and @fronts[source.list] >= limits[source.list] {
+    @fronts[source.list] = @lists[source.list].size
+  }
+
   @lists[source.list].prefetch(source.position + prefetch_distance)
-  proof if was_ready {
-    only_its_path_changes(@lists, old @fronts, @fronts, @winners, source.list, before)
-  }
-
-  replay(@lists, @fronts, edit @winners, source.list, before)
-  source
-}
-
-// The same as `pop`, but also drops the rest of that item's list.
-pub fn Bracket.pop_last(edit self, before: fn(T, T) -> Bool) -> Source? {
-  spec was_ready = (old self).is_ready(before)
-
-  claim identical(@lists, old @lists)
-  claim if was_ready { @is_ready(before) and result == (old self).peek() }
-  claim if was_ready and result is some(popped) {
-    @left_count() < (old self).left_count() and every other: Source {
-      @is_left(other) == ((old self).is_left(other) and other.list != popped.list)
-    }
-  }
-
-  source = try @peek()
-  if @ties.admit(item_at(@lists, source), before) is some(misuse) { report(misuse) }
-  @fronts[source.list] = @lists[source.list].size
   proof if was_ready {
     only_its_path_changes(@lists, old @fronts, @fronts, @winners, source.list, before)
   }

@@ -65,6 +65,9 @@ pub fn Cursor.has_expired(self, source: Source) -> Bool {
 }
 
 // Returns where the next item is and moves past it, or returns none if the range has run out.
+//
+// It may have expired. Each loop over this asks `has_expired` for itself, since when the newest
+// wins, an expired entry still hides the older ones.
 pub fn Cursor.pop(edit self) -> Source? {
   spec was_ready = (old self).is_ready()
 
@@ -88,65 +91,7 @@ pub fn Cursor.pop(edit self) -> Source? {
   }
 
   proof if was_ready { peek_is_first(@bracket, @checked.before) }
-  next = try @bracket.peek()
-  if next.position + 1 < @ends[next.list] {
-    @bracket.pop(@checked.before)
-  } else {
-    @bracket.pop_last(@checked.before)
-  }
-}
-
-// The same, but first moves past any entries that have expired.
-fn Cursor.pop_live(edit self) -> Source? {
-  spec was = old self
-  spec was_in_order = was.pops_in_order()
-
-  claim identical(@checked, was.checked) and identical(@is_expired, was.is_expired)
-  claim if was.is_ready() { @is_ready() }
-  claim if was.is_ready() {
-    every other: Source {
-      if was.is_live(other) { @is_left(other) == (was.is_left(other) and result != other) }
-    }
-  }
-
-  claim if was.is_ready() {
-    match result {
-      some(popped) => was.is_left(popped) and was.is_live(popped)
-      none => @has_run_out()
-    }
-  }
-
-  claim if was_in_order and result is some(popped) {
-    every other: Source {
-      @is_left(other)
-        == (was.is_left(other) and precedes(@checked.lists, popped, other, @checked.before))
-    }
-  }
-
-  while @pop() is some(source) {
-    decreases @most_left()
-    invariant identical(@checked, was.checked) and identical(@is_expired, was.is_expired)
-    invariant if was.is_ready() { @is_ready() }
-    invariant if was.is_ready() {
-      every other: Source {
-        if @is_left(other) {
-          was.is_left(other)
-        } else {
-          not was.is_left(other) or not was.is_live(other)
-        }
-      }
-    }
-
-    invariant if was_in_order {
-      every other: Source {
-        if was.is_left(other) and not @is_left(other) { @has_passed(other) }
-      }
-    }
-
-    if not @has_expired(source) { return source }
-  }
-
-  none
+  @bracket.pop(@checked.before, @ends)
 }
 
 // Pops as far as the end of the next key that has live entries, and returns their sources, oldest
@@ -170,40 +115,60 @@ pub fn Cursor.pop_key(edit self) -> List<Source>? {
       and @has_passed_key(@checked.lists[popped[0].list][popped[0].position])
   }
 
-  // Going through `pop_live` would slow a read with no test by up to 2%.
-  first = try if @is_expired is none { @pop() } else { @pop_live() }
-  oldest = item_at(@checked.lists, first)
-  var sources: List<Source> = [first]
-  while @next_ties_with(oldest) and @pop() is some(source) {
+  while @pop() is some(first) {
     decreases @most_left()
     invariant identical(@checked, old @checked) and identical(@is_expired, old @is_expired)
-    invariant sources.size >= 1 and sources[0] == first
     invariant if was_ready { @is_ready() }
     invariant if was_ready {
-      every other: Source {
-        (old self).is_due(other) == (@is_due(other) or sources.has(other))
-      }
+      every other: Source { @is_due(other) == (old self).is_due(other) }
     }
 
     invariant if was_between_keys {
       every other: Source {
-        if is_ahead_of(oldest, other, @checked.lists, @checked.before) {
-          @is_left(other) == (old self).is_left(other)
+        if @is_left(other) {
+          (old self).is_left(other)
+        } else {
+          not (old self).is_left(other) or @has_passed(other)
         }
       }
     }
 
-    invariant if was_between_keys { sources.strictly_sorted(is_older) }
-    invariant if was_between_keys {
-      every each in sources {
-        have_equal_keys(@checked.lists, first, each, @checked.before) and @has_passed(each)
+    if @has_expired(first) { continue }
+    oldest = item_at(@checked.lists, first)
+    var sources: List<Source> = [first]
+    while @next_ties_with(oldest) and @pop() is some(source) {
+      decreases @most_left()
+      invariant identical(@checked, old @checked) and identical(@is_expired, old @is_expired)
+      invariant sources.size >= 1 and sources[0] == first
+      invariant if was_ready { @is_ready() }
+      invariant if was_ready {
+        every other: Source {
+          (old self).is_due(other) == (@is_due(other) or sources.has(other))
+        }
       }
+
+      invariant if was_between_keys {
+        every other: Source {
+          if is_ahead_of(oldest, other, @checked.lists, @checked.before) {
+            @is_left(other) == (old self).is_left(other)
+          }
+        }
+      }
+
+      invariant if was_between_keys { sources.strictly_sorted(is_older) }
+      invariant if was_between_keys {
+        every each in sources {
+          have_equal_keys(@checked.lists, first, each, @checked.before) and @has_passed(each)
+        }
+      }
+
+      if not @has_expired(source) { sources.push(source) }
     }
 
-    if not @has_expired(source) { sources.push(source) }
+    return sources
   }
 
-  sources
+  none
 }
 
 // Whether the range's next item has the same key as one that was already popped.

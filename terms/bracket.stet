@@ -32,6 +32,15 @@ pub spec fn Bracket.has_passed_key(self, item: T, before: fn(T, T) -> Bool) -> B
   }
 }
 
+// Whether the item is in the same list as a popped one that was the last ahead of that list's end.
+pub spec fn is_dropped(source: Source, popped: Source?, ends: [Size]?) -> Bool {
+  popped is some(last)
+    and source.list == last.list
+    and ends is some(limits)
+    and last.list < limits.size
+    and last.position + 1 >= limits[last.list]
+}
+
 // The tables have the right sizes, each leaf holds its own list, and each node holds some list.
 spec fn is_laid_out<T>(lists: [List<T>], fronts: [Size], winners: [Size]) -> Bool {
   fronts.size == lists.size
