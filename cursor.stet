@@ -22,6 +22,7 @@ pub type Cursor<T> {
   // The read's test, if it has one. An entry that hasn't expired is called live.
   pub readonly is_expired: (fn(T) -> Bool)?,
 }
+  claim every method { @is_same_read(old self) }
 
 pub fn Cursor.new(
   checked: Checked<T>,
@@ -71,7 +72,6 @@ pub fn Cursor.has_expired(self, source: Source) -> Bool {
 pub fn Cursor.pop(edit self) -> Source? {
   spec was_ready = (old self).is_ready()
 
-  claim identical(@checked, old @checked) and identical(@is_expired, old @is_expired)
   claim if was_ready { @is_ready() and result == (old @bracket).peek() }
   claim if was_ready {
     every other: Source {
@@ -100,7 +100,6 @@ pub fn Cursor.pop_key(edit self) -> List<Source>? {
   spec was_ready = (old self).is_ready()
   spec was_between_keys = (old self).pops_in_order() and (old self).is_between_keys()
 
-  claim identical(@checked, old @checked) and identical(@is_expired, old @is_expired)
   claim if was_ready { @is_ready() }
   claim if was_ready {
     every other: Source {
@@ -117,7 +116,7 @@ pub fn Cursor.pop_key(edit self) -> List<Source>? {
 
   while @pop() is some(first) {
     decreases @most_left()
-    invariant identical(@checked, old @checked) and identical(@is_expired, old @is_expired)
+    invariant @is_same_read(old self)
     invariant if was_ready { @is_ready() }
     invariant if was_ready {
       every other: Source { @is_due(other) == (old self).is_due(other) }
@@ -138,7 +137,7 @@ pub fn Cursor.pop_key(edit self) -> List<Source>? {
     var sources: List<Source> = [first]
     while @next_ties_with(oldest) and @pop() is some(source) {
       decreases @most_left()
-      invariant identical(@checked, old @checked) and identical(@is_expired, old @is_expired)
+      invariant @is_same_read(old self)
       invariant sources.size >= 1 and sources[0] == first
       invariant if was_ready { @is_ready() }
       invariant if was_ready {

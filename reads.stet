@@ -33,6 +33,7 @@ pub fn prepare<T>(lists: [List<T>], take before: fn(T, T) -> Bool) -> Prepared<T
 }
 
 pub type KeepAllRead<T> { internal readonly cursor: Cursor<T> }
+  claim every method { @cursor.is_same_read(old @cursor) }
 
 // Starts a read of what `keep_all` gives for the keys from `start` to `end`.
 pub fn Prepared.keep_all(
@@ -52,18 +53,17 @@ pub fn KeepAllRead.next<T: Copy>(edit self, count: Int) -> List<Merged<T>> {
 
   spec was = old @cursor
 
-  claim identical(@cursor.checked, was.checked) and identical(@cursor.is_expired, was.is_expired)
   claim if was.is_ready() { @has_given(result, was) }
   claim if was.is_ready() { is_full(result.size, count, @cursor.has_run_out()) }
 
   var piece = List<Merged<T>>()
   while piece.size < count and @cursor.pop() is some(source) {
     decreases @cursor.most_left()
-    invariant identical(@cursor.is_expired, was.is_expired)
+    invariant @cursor.is_same_read(was)
     invariant if was.is_ready() { @has_given(piece, was) }
 
     // Without these, proving that a request can't panic takes a long search.
-    invariant identical(@cursor.checked, was.checked) and piece.size <= count
+    invariant piece.size <= count
     invariant if was.is_ready() { @cursor.is_ready() }
 
     item = item_at(@cursor.checked.lists, source)
@@ -77,6 +77,8 @@ pub type KeepNewestRead<T> {
   internal readonly cursor: Cursor<T>,
   internal readonly is_deletion: fn(T) -> Bool,
 }
+  claim every method { @cursor.is_same_read(old @cursor) }
+  claim every method { identical(@is_deletion, old @is_deletion) }
 
 // Starts a read of what `keep_newest` gives for the keys from `start` to `end`. `is_deletion` is
 // kept for all its pieces, so it has to be a named function.
@@ -103,8 +105,6 @@ pub fn KeepNewestRead.next<T: Copy>(edit self, count: Int) -> List<Merged<T>> {
   spec was = old @cursor
   spec had_newer_entries = was.pops_in_order() and was.has_newer_entries()
 
-  claim identical(@cursor.checked, was.checked) and identical(@is_deletion, old @is_deletion)
-  claim identical(@cursor.is_expired, was.is_expired)
   claim if was.is_ready() {
     @cursor.is_ready() and is_full(result.size, count, @cursor.has_run_out())
   }
@@ -114,8 +114,8 @@ pub fn KeepNewestRead.next<T: Copy>(edit self, count: Int) -> List<Merged<T>> {
   var piece = List<Merged<T>>()
   while piece.size < count and @cursor.pop() is some(source) {
     decreases @cursor.most_left()
-    invariant identical(@cursor.checked, was.checked) and piece.size <= count
-    invariant identical(@cursor.is_expired, was.is_expired)
+    invariant @cursor.is_same_read(was)
+    invariant piece.size <= count
     invariant if was.is_ready() { @cursor.is_ready() }
     invariant if had_newer_entries { @cursor.has_newer_entries() }
     invariant if had_newer_entries { @has_given(piece, was) }
@@ -143,6 +143,7 @@ pub type CombineRead<T> {
   // The last item that was handed out, which the next has to come after.
   previous: T?,
 }
+  claim every method { @cursor.is_same_read(old @cursor) }
 
 // Starts a read of what `combine` gives for the keys from `start` to `end`. An expired entry is no
 // part of a total or of its sources.
@@ -175,8 +176,6 @@ pub fn CombineRead.next<T: Copy, E>(
 
   spec was = old self
 
-  claim identical(@cursor.checked, was.cursor.checked)
-  claim identical(@cursor.is_expired, was.cursor.is_expired)
   claim if was.has_keys_in_line() { @has_keys_in_line() }
 
   // A request that fails uses nothing up.
@@ -195,8 +194,8 @@ pub fn CombineRead.next<T: Copy, E>(
   var items = List<T>()
   while items.size < count {
     decreases count - items.size
-    invariant identical(@cursor.checked, checked) and items.size <= min(count, @waiting.size)
-    invariant identical(@cursor.is_expired, was.cursor.is_expired)
+    invariant @cursor.is_same_read(was.cursor)
+    invariant items.size <= min(count, @waiting.size)
     invariant if was.has_keys_in_line() { @has_keys_in_line() }
     invariant if was.has_keys_in_line() {
       every source: Source { @is_due(source) == was.is_due(source) }
@@ -235,8 +234,6 @@ pub fn CombineRead.next_merging<T: Copy, E>(
 fn CombineRead.queue_next_key(edit self) -> Bool {
   spec was = old self
 
-  claim identical(@cursor.checked, was.cursor.checked)
-  claim identical(@cursor.is_expired, was.cursor.is_expired)
   claim @waiting.size == was.waiting.size + Int(result)
   claim every at in 0..was.waiting.size { identical(@waiting[at], was.waiting[at]) }
   claim if was.has_keys_in_line() { result or @cursor.has_run_out() }

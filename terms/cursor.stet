@@ -2,6 +2,12 @@
 
 part of cursor
 
+// Whether the cursor goes by the same lists, comparison and expiry test as it did when it was
+// `was`.
+pub spec fn Cursor.is_same_read(self, was: Cursor<T>) -> Bool {
+  identical(@checked, was.checked) and identical(@is_expired, was.is_expired)
+}
+
 // As for a bracket, the claims here have this as a condition.
 pub spec fn Cursor.is_ready(self) -> Bool {
   @checked.is_ready()
