@@ -206,11 +206,10 @@ pub fn CombineRead.next<T: Copy, E>(
     }
 
     if items.size == @waiting.size and not @queue_next_key() { break }
-    item = fold(@waiting[items.size], checked.lists, checked.before, add)
-
-    // A key that became NaN still ties with the old one, but has no place beside its neighbors.
+    sources = @waiting[items.size]
+    item = fold(sources, checked.lists, add)
     previous: read T? = if items.is_empty() { @previous } else { items.last() }
-    if previous is some(lower) and not checked.before(lower, item) { key_was_changed() }
+    check_key_kept(item, item_at(checked.lists, sources[0]), sources.size, previous, checked.before)
     items.push(item)
   }
 
@@ -231,7 +230,7 @@ pub fn CombineRead.next_merging<T: Copy, E>(
 }
 
 // Moves the cursor's next key to the end of those that are waiting. Returns false if there's none.
-fn CombineRead.queue_next_key(edit self) -> Bool {
+inline fn CombineRead.queue_next_key(edit self) -> Bool {
   spec was = old self
 
   claim @waiting.size == was.waiting.size + Int(result)
@@ -291,28 +290,19 @@ fn CombineRead.hand_out<T: Copy>(edit self, take items: List<T>) -> List<Combine
 }
 
 // Returns a copy of the first of these entries, with each later one added in turn.
-fn fold<T: Copy, E>(
-  sources: [Source],
-  lists: [List<T>],
-  before: fn(T, T) -> Bool,
-  add: fn(edit T, T) fails E,
-) -> T fails E {
+//
+// `combine` adds each entry as it's popped. A read pops all of a key's entries first, so that their
+// sources can wait if `add` fails.
+fn fold<T: Copy, E>(sources: [Source], lists: [List<T>], add: fn(edit T, T) fails E) -> T fails E {
   from lists, add
   claim if succeeds { is_fold(result, sources, lists, add) }
-  claim if succeeds and is_valid_order(before) {
-    sources.size >= 1
-      and is_in(lists, sources[0])
-      and are_tied(result, lists[sources[0].list][sources[0].position], before)
-  }
 
-  oldest = item_at(lists, sources[0])
-  var item = copy oldest
+  var item = copy item_at(lists, sources[0])
   for at in 1..sources.size {
     invariant is_fold(item, sources[..at], lists, add)
 
     add(edit item, item_at(lists, sources[at]))
   }
 
-  if sources.size > 1 and (before(item, oldest) or before(oldest, item)) { key_was_changed() }
   item
 }

@@ -219,11 +219,8 @@ pub fn combine<T: Copy, E>(
       sources.push(source)
     }
 
-    if sources.size > 1 and (before(item, oldest) or before(oldest, item)) { key_was_changed() }
-
-    // A key that became NaN still ties with the old one, but has no place beside its neighbors.
-    if merged.last() is some(previous) and not before(previous.item, item) { key_was_changed() }
-
+    previous: read T? = if merged.last() is some(last) { last.item } else { none }
+    check_key_kept(item, oldest, sources.size, previous, before)
     prove if is_valid_order(before) { bracket.has_passed_key(oldest, before) } by {
       peek_is_first(bracket, before)
     }
@@ -246,6 +243,26 @@ pub fn combine_merging<T: Copy, E>(
   claim if fails Unsorted(fault) { is_first_fault(lists, fault, before) }
 
   combine(lists, before, (edit total, next) => call_merging(add, edit total, next))
+}
+
+// Panics if `add` changed the key of a total, which it built from `entry_count` entries, starting
+// with `oldest`. `previous` is the result ahead of it. Both `combine` and the combining read make
+// this check once the total is complete, so a failure of `add` for the same key comes first.
+// Without `inline`, combining text takes 3% more instructions.
+inline fn check_key_kept<T>(
+  total: T,
+  oldest: T,
+  entry_count: Size,
+  previous: read T?,
+  before: fn(T, T) -> Bool,
+) {
+  claim if entry_count > 1 { are_tied(total, oldest, before) }
+  claim if previous is some(lower) { before(lower, total) }
+
+  if entry_count > 1 and (before(total, oldest) or before(oldest, total)) { key_was_changed() }
+
+  // A key that became NaN still ties with the old one, but has no place beside its neighbors.
+  if previous is some(lower) and not before(lower, total) { key_was_changed() }
 }
 
 fn key_was_changed() -> never {

@@ -166,3 +166,32 @@ test "a NaN that passes for its sensor's one time in a merge does so in a read" 
   var reading = prepared.keep_all(:open, end)
   expect reading.next(9).map(each => each.source.position) == [0, 1, 2]
 }
+
+fn refuse(edit _total: Sample, _next: Sample) { fail Refused {} }
+
+// A merge adds each entry as it's popped, and a read pops all of a key's entries before it adds
+// any.
+test "if `add` fails ahead of the entry that gives a NaN away, a merge fails and a read panics" {
+  lists: List<List<Sample>> = [with_times([nan]), [sample(1, 1.0)], [sample(1, 2.0)]]
+  expect tournament.combine(lists, by_sensor_and_time, refuse) fails Refused {}
+
+  expect panic_of(() => _ = prepare(lists, by_sensor_and_time)) is none
+  expect panic_of(() => {
+    prepared = prepare(lists, by_sensor_and_time)
+    var reading = prepared.combine(:open, :open)
+    _ = reading.next(9, refuse)
+  }) == no_order
+}
+
+fn change_or_refuse(edit total: Int, next: Int) {
+  if total != next { fail Refused {} }
+  total += 1
+}
+
+test "a key is checked once its total is complete, so a failure for a later entry comes first" {
+  lists: List<List<Int>> = [[1], [1], [1]]
+  expect tournament.combine(lists, less, change_or_refuse) fails Refused {}
+  prepared = prepare(lists, less)
+  var reading = prepared.combine(:open, :open)
+  expect reading.next(1, change_or_refuse) fails Refused {}
+}
