@@ -189,7 +189,7 @@ pub fn CombineRead.next<T: Copy, E>(
     every each in result { is_result(each.item, each.sources, was.cursor, add) }
   }
 
-  _ = never_unsorted<E>
+  refuse_to_build_if_unsorted_in<E>()
   checked = @cursor.checked
   var items = List<T>()
   while items.size < count {

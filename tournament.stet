@@ -10,7 +10,7 @@ pub module
 
 part reads, terms/merges, terms/reads
 
-import ./blame { call_merging, never_unsorted }
+import ./blame { call_merging, refuse_to_build_if_unsorted_in }
 import ./bracket { Bracket, peek_is_first }
 import ./comparison { shows_no_misuse }
 import ./cursor { Cursor }
@@ -177,7 +177,7 @@ pub fn combine<T: Copy, E>(
     every each in result { is_fold(each.item, each.sources, lists, add) }
   }
 
-  _ = never_unsorted<E>
+  refuse_to_build_if_unsorted_in<E>()
   check_sorted(lists, before)
   var bracket = Bracket.new(lists, before), merged = List<Combined<T>>()
   while bracket.pop(before) is some(first) {
