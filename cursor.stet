@@ -90,7 +90,6 @@ pub fn Cursor.pop(edit self) -> Source? {
     @has_passed(popped)
   }
 
-  proof if was_ready { peek_is_first(@bracket, @checked.before) }
   @bracket.pop(@checked.before, @ends)
 }
 

@@ -61,6 +61,8 @@ pub fn keep_all<T: Copy>(lists: [List<T>], before: fn(T, T) -> Bool) -> List<Mer
   merged.reserve(room_for(lists))
   while bracket.pop(before) is some(source) {
     decreases bracket.left_count()
+
+    // The claims of `pop` all have this as their condition.
     invariant bracket.is_ready(before)
     invariant every other: Source {
       times_in(merged, other) == Int(is_in(lists, other) and not bracket.is_left(other))
