@@ -80,13 +80,20 @@ pub inline fn Bracket.pop(edit self, before: fn(T, T) -> Bool, ends: [Size]? = n
 
   claim identical(@lists, old @lists)
   claim if was_ready { @is_ready(before) and result == (old self).peek() }
-  claim if was_ready {
-    most = (old self).left_count() - Int(result is not none)
-    if ends is none or result is none { @left_count() == most } else { @left_count() <= most }
+
+  // The claims with `ends` are apart from those without, which makes an importer's proof quicker.
+  claim if was_ready and ends is none {
+    @left_count() == (old self).left_count() - Int(result is not none)
   }
 
-  claim if was_ready {
+  claim if was_ready and ends is none {
     every other: Source {
+      @is_left(other) == ((old self).is_left(other) and result != other)
+    }
+  }
+
+  claim if was_ready and ends is not none {
+    @left_count() <= (old self).left_count() - Int(result is not none) and every other: Source {
       @is_left(other)
         == ((old self).is_left(other) and result != other and not is_dropped(other, result, ends))
     }
