@@ -22,7 +22,7 @@ These are in a user's words. My comparison decides which keys come first and whi
 ## Other rules
 - Asking for a negative number of results is the caller's bug, and panics.
 - Each item is checked against its neighbors as it comes out, even with keys that can't go wrong. That's worth the tenth that it adds to a merge's time.
-- If one list has a NaN and one is unsorted, the unsorted list is reported, and there's no panic for the NaN.
+- If there's a NaN and a list is also unsorted, that list is reported, and there's no panic for the NaN.
 - A bound is checked when its read starts, even if the range is empty.
 - A panic for the comparison may come after some calls of the combining function.
 - An `UnsortedInAdd` is passed on as it is through any further merges.
