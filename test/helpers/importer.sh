@@ -51,6 +51,15 @@ expect_proved() {
 # The same, for what `program` prints with these arguments.
 expect_merge_proved() { program "$@" | expect_proved "$1 of { $2 }"; }
 
+# The program on standard input has to be refused, for the panic in the function that's named second.
+expect_refused() {
+  if ! prove_with "$package" && grep -q "couldn't rule out the panic.*$2" "$work/log"; then
+    echo "refused: $1"
+  else
+    report_failure "$1"
+  fi
+}
+
 # The script goes on, so that one run shows every failure.
 report_failure() {
   echo "FAILED: $1"
