@@ -1,6 +1,6 @@
 #!/bin/sh
-# A program that imports the package proves its claims again, for its own keys. That can stop working
-# while the package's own proofs still pass. Run this from the package's folder.
+# A program that imports the package proves its claims again, for its own records. That can stop
+# working while the package's own proofs still pass. Run this from the package's folder.
 set -e
 . test/helpers/importer.sh
 
@@ -8,7 +8,12 @@ set -e
 for key in Int Text '(Int, Int)' '(Text, Int)'; do
   for merge in keep_all keep_newest combine; do
     expect_merge_proved $merge "key: $key, count: Int" "$closure"
+    expect_merge_proved $merge "key: $key, count: Int, price: Int?" "$closure"
+    expect_merge_proved $merge "note: Text, count: Int, key: $key, price: Int?, flag: Bool" $named
+    expect_merge_proved $merge "tags: List<Text>, weight: F64, key: $key, label: Text?, count: Int" "$closure"
   done
+
+  expect_merge_proved keep_newest "key: $key, value: Int?" "$closure" 'row => row.value is none'
 done
 
 expect_proved 'three merges in one program' <<'END'
