@@ -3,6 +3,11 @@
 //
 // The bracket is a binary tree in one list. Node 1 is the final, node n is the match between nodes
 // 2n and 2n + 1, and with k lists, node k + i is the leaf for list i. That works for any k.
+//
+// A program that claims that its merge never panics has to prove each index here again. So the
+// clauses of `Bracket`, `replay` and `play` say outright what keeps them in range, although
+// `is_ready` says as much. A proof by way of that brings in the program's records and comparison,
+// which makes it slow, and has it refused for some records.
 
 part proofs/bracket, terms/bracket
 
@@ -21,7 +26,9 @@ pub type Bracket<T> {
   winners: List<Size>,
   // Sees every item that's popped.
   ties: Ties<T>,
-}
+} where fronts.size == lists.size and winners.size == 2 * lists.size
+  // As a `where`, this would cost a development build a look at every list for each item.
+  claim every winner in @winners { winner < @lists.size }
 
 // Plays every match once. Every later call has to be given the same comparison.
 pub fn Bracket.new(lists: [List<T>], before: fn(T, T) -> Bool) -> Bracket<T> {
@@ -45,7 +52,7 @@ pub fn Bracket.starting_at(
 
   var winners = List<Size>.filled(2 * lists.size, 0)
   for list in 0..lists.size {
-    // Without this, an importer's proof that `play`'s indexes are in range comes and goes.
+    // This is for the type's claim, and for what `play` requires.
     invariant every winner in winners { winner < lists.size }
 
     winners[lists.size + list] = list
@@ -134,21 +141,30 @@ pub fn Bracket.next_ties_with(self, popped: T, before: fn(T, T) -> Bool) -> Bool
 }
 
 // Plays the matches from one list's leaf up to the final. No other result can have changed.
-fn replay<T>(
+// This and `play` are `inline` to make up for testing their contracts in a development build.
+inline fn replay<T>(
   lists: [List<T>],
   fronts: [Size],
   edit winners: [Size],
   list: Size,
   before: fn(T, T) -> Bool,
 ) {
-  spec is_only_path_stale =
-    list < lists.size and is_played_off_path(lists, fronts, old winners, lists.size + list, before)
+  require fronts.size == lists.size, winners.size == 2 * lists.size, list < lists.size
+  proved require every each in winners { each < lists.size }
 
+  spec is_only_path_stale =
+    is_played_off_path(lists, fronts, old winners, lists.size + list, before)
+
+  claim every each in winners { each < lists.size }
   claim if is_only_path_stale { is_all_played(lists, fronts, winners, before) }
 
   var node = lists.size + list, winner = list
   while node > 1 {
-    invariant if is_only_path_stale { 1 <= node < winners.size and winners[node] == winner }
+    // These two have no condition, so that an importer proves the indexes from them alone.
+    invariant node < winners.size and winner < lists.size
+    invariant every each in winners { each < lists.size }
+
+    invariant if is_only_path_stale { node >= 1 and winners[node] == winner }
     invariant if is_only_path_stale { is_played_off_path(lists, fronts, winners, node, before) }
 
     prove node ^ 1 == if node % 2 == 0 { node + 1 } else { node - 1 }
@@ -159,13 +175,16 @@ fn replay<T>(
 }
 
 // Returns the winner of a match between two lists, with at most one comparison.
-fn play<T>(
+inline fn play<T>(
   lists: [List<T>],
   fronts: [Size],
   one: Size,
   other: Size,
   before: fn(T, T) -> Bool,
 ) -> Size {
+  // To test the two lists one by one would add up to 7% to the instructions for a read.
+  require fronts.size == lists.size, max(one, other) < lists.size
+  claim result < lists.size
   claim result == winner_of(lists, fronts, one, other, before)
 
   older = min(one, other)
