@@ -160,8 +160,10 @@ inline fn replay<T>(
 
   var node = lists.size + list, winner = list
   while node > 1 {
-    // These two have no condition, so that an importer proves the indexes from them alone.
+    // This has no condition, so that an importer proves the indexes without the matches' results.
     invariant node < winners.size and winner < lists.size
+
+    // The same goes for this, which an importer's proof would otherwise have to find for itself.
     invariant every each in winners { each < lists.size }
 
     invariant if is_only_path_stale { node >= 1 and winners[node] == winner }
