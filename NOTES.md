@@ -16,7 +16,12 @@ These are in a user's words. My comparison decides which keys come first and whi
 9. No entry that my read's test takes for expired reaches me, alone, in a total or among its sources, and my combining function never sees one. A key gives no result if all its entries have expired or, when the newest wins, if its newest has. Rules 1 and 4 hold of the entries that haven't expired.
 10. A piece has exactly as many results as I asked for, unless the range runs out. A request that fails leaves the read where it was.
 11. A read only goes by the lists and the comparison that were checked, and no read disturbs another.
-12. My program can prove, with no exception listed, that `keep_all`, `keep_newest` and `combine` don't panic, if my key is a whole number, a text, or a pair of either and a whole number, compared by `<`. Other keys and comparisons aren't covered, and nor are reads.
+12. My program can prove, with no exception listed, that `keep_all`, `keep_newest` and `combine` don't panic, for the records that are checked from an importing program, and it never needs the longer search. The key is a whole number, a text, or a pair of either and a whole number, compared by `<`. With other records, keys, comparisons or combining functions, the proof may be refused even though nothing can panic. Reads aren't covered. These are the records, and README.md gives each exactly:
+    - A key and a count. Together, their twelve proofs take no longer than at commit f0facb2.
+    - A key, a count and an optional price.
+    - A note, a count, a key, an optional price and a flag.
+    - A list of tags, a float, a key, an optional label and a count.
+    - A key and an optional value, with `keep_newest` only.
 13. Replacing some of my files by their merge never changes the keys and values that I read later when the newest wins, at any time, if that merge takes neighbors in age, keeps the markers and has no expiry test.
 
 ## Other rules

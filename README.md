@@ -219,7 +219,7 @@ Besides the result, a merge keeps three numbers for each list, and one for each 
 ## Working on the package
 tournament.stet has the whole merges, and reads.stet has the reads. comparison.stet says which check on the comparison runs when. The claims are written in the terms of terms/, and proved.stet and proofs/ prove them for particular keys. NOTES.md has the rules that must always hold.
 
-A change has to pass `stet prove --thorough` and `stet test --thorough --scripts`. After changing a merge or its proofs, also run `sh slow/importer.sh`, which takes several minutes.
+A change has to pass `stet prove --thorough` and `stet test --thorough --scripts`. After changing a merge or its proofs, also run `sh slow/importer.sh`, which makes every proof that's promised to an importer, and `sh slow/proof_time.sh`, which times twelve of them against an earlier commit. Each takes several minutes.
 
 ## What is proved and tested, in full
 A proof is checked for particular items and functions, so each heading says which keys it covers. What's said of `add` is for one that uses no port and edits only its total. Where a rule is "checked on every call", what's proved is that the merge panics if the rule would be broken.
@@ -265,7 +265,21 @@ The tests compare each merge and each kind of read with a plain model, on genera
 - **Comparisons and time.** The tests count each merge's comparisons on five shapes of input, those of preparing, and a read's on 500 lists of 10,000 and in pieces of one. They limit all the work of a merge or a read on 20,000 lists, even with failing requests. An expiry test adds no comparison to starting a read, and passing an expired entry costs no more than passing another.
 - **Memory.** Preparing copies no item, and no read copies a value that its functions share in a `Frozen`.
 
-The bracket's own indexes are also checked at run time, with a panic.
+Any index of the bracket's own that your build doesn't prove is checked at run time, with a panic.
 
 ### Proving that your own merge doesn't panic
-Put `claim never panics` on the function that calls the merge, and run `stet prove --thorough`. That's promised for `keep_all`, `keep_newest` and `combine`, on records whose key is an `Int`, a `Text`, an `(Int, Int)` or a `(Text, Int)`, compared by `<`. slow/importer.sh checks all twelve from an importing program, with an `add` that sums counts by `+%`. With another key, comparison or `add`, the proof may be refused even though nothing can panic. **Reads aren't covered,** and nor is `combine_merging`.
+Put `claim never panics` on the function that calls the merge, and run `stet prove --thorough`. The proof is made afresh for your record, so it can depend even on fields that the merge never looks at.
+
+It's promised for the records below, which slow/importer.sh checks from an importing program that makes one merge. Each is tried with `key` as an `Int`, a `Text`, an `(Int, Int)` and a `(Text, Int)`, compared by `<`. None needs an exception listed, or the prover's longer search.
+
+| The record's fields, in order | The comparison is | Merges |
+|-|-|-|
+| `key, count: Int` | a closure | all three |
+| `key, count: Int, price: Int?` | a closure | all three |
+| `note: Text, count: Int, key, price: Int?, flag: Bool` | a named function | all three |
+| `tags: List<Text>, weight: F64, key, label: Text?, count: Int` | a closure | all three |
+| `key, value: Int?` | a closure | `keep_newest` |
+
+For `combine`, `add` sums the counts by `+%`. For `keep_newest`, a marker has a count of 0, or in the last row, no value.
+
+**With another record, key, comparison or `add`, the proof may be refused even though nothing can panic.** Reads aren't covered, and nor is `combine_merging`.
